@@ -1,0 +1,79 @@
+// One device's copy of the register: the reports that it holds, and those that it only knows of.
+import ./history { History, ReportId }
+import ./report { Action, Report }
+
+// Something for a register to learn. Merging news is the only way in which a register changes.
+pub data News {
+  reports: List<Report> = [],
+  // Reports that exist, whether or not they're enclosed.
+  known: History = History.new(),
+}
+
+// News reveals that a report exists by naming it, enclosing it, or enclosing one that had seen it.
+pub spec fn News.reveals(self, id: ReportId) -> Bool {
+  @known.has(id) or any report in @reports { report.id == id or report.history.has(id) }
+}
+
+pub type Register {
+  pub readonly reports: Map<ReportId, Report> = Map(),
+  pub readonly held: History = History.new(),
+  pub readonly known: History = History.new(),
+}
+  claim every id: ReportId { @held.has(id) == @reports.has(id) }
+  claim every id, report in @reports { report.id == id and @known.has(id) }
+  claim every _, report in @reports {
+    every id: ReportId {
+      if report.history.has(id) { @known.has(id) }
+    }
+  }
+
+pub fn Register.new() -> Register {
+  claim result.reports.is_empty()
+  claim every id: ReportId { not result.known.has(id) }
+
+  Register {}
+}
+
+// Returns the report that this register's device would write next. It isn't held until it's merged.
+pub fn Register.draft(self, author: Str, circuit: Str, action: Action, clock: Moment) -> Report {
+  claim result.id.author == author and result.circuit == circuit and result.action == action
+
+  // It can't be mistaken for a report that's already known.
+  claim not @known.has(result.id)
+
+  // It has seen just the reports that are held, and so not those that are only known of.
+  claim every id: ReportId { result.history.has(id) == @reports.has(id) }
+
+  Report { id: @known.next_id(author), circuit, action, history: @held, clock }
+}
+
+pub fn Register.merge(edit self, news: News) {
+  // No report is lost or changed.
+  claim every id, report in old @reports { @reports.has(id) and identical(@reports[id], report) }
+
+  // It gains the enclosed reports, and no others.
+  claim every report in news.reports { @reports.has(report.id) }
+  claim every id, report in @reports {
+    (old @reports).has(id) or any enclosed in news.reports { identical(enclosed, report) }
+  }
+
+  claim every id: ReportId { @known.has(id) == ((old @known).has(id) or news.reveals(id)) }
+
+  @known.add_all(news.known)
+  for report in news.reports { @hold(report) }
+}
+
+fn Register.hold(edit self, report: Report) {
+  claim @reports.has(report.id)
+  claim every id, kept in old @reports { @reports.has(id) and identical(@reports[id], kept) }
+  claim every id, kept in @reports { (old @reports).has(id) or identical(kept, report) }
+  claim every id: ReportId {
+    @known.has(id) == ((old @known).has(id) or id == report.id or report.history.has(id))
+  }
+
+  @known.add(report.id)
+  @known.add_all(report.history)
+  if @reports.has(report.id) { return }
+  @reports[report.id] = report
+  @held.add(report.id)
+}

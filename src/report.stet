@@ -1,0 +1,21 @@
+// What an electrician records, and how two such reports are ordered.
+import ./history { History, ReportId }
+
+pub type Circuit = Text
+pub type Action = isolated | restored
+
+pub data Report {
+  id: ReportId,
+  circuit: Circuit,
+  action: Action,
+  // Every report that the author's device held at the time, on any circuit.
+  history: History,
+  // The time on the author's clock. It's for people to read, and no rule may look at it.
+  clock: Moment,
+}
+
+// Two reports are concurrent when neither follows the other. No working device writes reports that
+// have each seen the other, and if any turn up, they count as concurrent too.
+pub fn Report.follows(self, other: Report) -> Bool {
+  @history.has(other.id) and not other.history.has(@id)
+}
