@@ -1,0 +1,111 @@
+// The rule that decides what a device shows for a circuit.
+import ./history { ReportId }
+import ./register { Register }
+import ./report { Report }
+
+pub type Status = isolated(by: ReportId) | possibly_live(Doubt)
+
+pub table Doubt      | reason: Str {
+  no_reports         | "no reports"
+  missing_reports    | "reports are missing"
+  concurrent_reports | "concurrent reports"
+  restored           | "restored"
+}
+
+// The spec's rule: the device holds this isolation report, it follows every other report for the
+// circuit, and there are no gaps.
+pub spec fn shows_isolation(register: Register, circuit: Str, id: ReportId) -> Bool {
+  register.reports.has(id)
+    and register.reports[id].action == :isolated
+    and is_latest(register, circuit, register.reports[id])
+    and has_no_gaps(register)
+}
+
+pub spec fn is_latest(register: Register, circuit: Str, report: Report) -> Bool {
+  report.circuit == circuit and every id, other in register.reports {
+    if other.circuit == circuit and id != report.id {
+      report.history.has(id) and not other.history.has(report.id)
+    }
+  }
+}
+
+pub spec fn has_no_gaps(register: Register) -> Bool {
+  every id: ReportId {
+    if register.known.has(id) { register.reports.has(id) }
+  }
+}
+
+pub fn status_of(register: Register, circuit: Str) -> Status {
+  claim if result is :isolated(id) { shows_isolation(register, circuit, id) }
+  claim every id: ReportId {
+    if shows_isolation(register, circuit, id) { result == :isolated(id) }
+  }
+
+  // Nobody is told that a circuit is dead by someone who hadn't heard that it was switched on.
+  claim if result is :isolated(id) {
+    every _, report in register.reports {
+      if report.circuit == circuit and report.action == :restored {
+        register.reports[id].history.has(report.id)
+      }
+    }
+  }
+
+  // Nor while any report that the device holds speaks of one that it doesn't.
+  claim if result is :isolated(_) {
+    every _, report in register.reports {
+      every id: ReportId {
+        if report.history.has(id) { register.reports.has(id) }
+      }
+    }
+  }
+
+  // A missing report could be about any circuit, so a gap anywhere casts doubt on all of them.
+  if not register.held.has_all(register.known) { return :possibly_live(:missing_reports) }
+
+  latest = find_latest(register, circuit) else return :possibly_live(:no_reports)
+  for id, other in register.reports {
+    if other.circuit == circuit and id != latest.id and not latest.follows(other) {
+      return :possibly_live(:concurrent_reports)
+    }
+  }
+
+  match latest.action {
+    :isolated => :isolated(latest.id)
+    :restored => :possibly_live(:restored)
+  }
+}
+
+// Returns the circuit's report that follows all its others if there is one, or else any of them.
+fn find_latest(register: Register, circuit: Str) -> read Report? {
+  claim (result is none) == every _, report in register.reports { report.circuit != circuit }
+  claim if result is some(found) {
+    found.circuit == circuit
+      and register.reports.has(found.id)
+      and identical(register.reports[found.id], found)
+  }
+
+  claim every id, report in register.reports {
+    if is_latest(register, circuit, report) { result is some(found) and found.id == id }
+  }
+
+  var latest: read Report? = none
+  for _, report in register.reports {
+    invariant if latest is some(found) {
+      found.circuit == circuit
+        and register.reports.has(found.id)
+        and identical(register.reports[found.id], found)
+    }
+
+    invariant every id, passed in register.reports {
+      if not _rest.has(id) and passed.circuit == circuit {
+        latest is some(found) and (found.id == id or not is_latest(register, circuit, passed))
+      }
+    }
+
+    if report.circuit != circuit { continue }
+    if latest is some(best) and not report.follows(best) { continue }
+    latest = report
+  }
+
+  latest
+}

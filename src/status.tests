@@ -1,0 +1,74 @@
+import ./helpers { holding, write }
+import ./register { News }
+
+test "a circuit with no reports is possibly live" {
+  var ann = Register.new()
+  expect status_of(ann, "oven") == :possibly_live(:no_reports)
+  write(edit ann, "ann", :isolated, "lights")
+  expect status_of(ann, "oven") == :possibly_live(:no_reports)
+}
+
+test "the report that follows the rest decides, in whatever order they arrived" {
+  var ann = Register.new()
+  first = write(edit ann, "ann", :isolated)
+  expect status_of(ann, "oven") == :isolated(first.id)
+  second = write(edit ann, "ann", :restored)
+  expect status_of(ann, "oven") == :possibly_live(:restored)
+  third = write(edit ann, "ann", :isolated)
+  expect status_of(holding([second, third, first]), "oven") == :isolated(third.id)
+}
+
+test "concurrent reports mean possibly live, whatever they and their clocks say" {
+  var ann = Register.new(), bob = Register.new()
+  isolation =
+    write(edit ann, "ann", :isolated, clock: Moment.epoch() + 24h * each(-1, 0, 1, 99_999))
+  other = write(edit bob, "bob", each(:isolated, :restored))
+  var cy = holding([isolation, other])
+  expect status_of(cy, "oven") == :possibly_live(:concurrent_reports)
+
+  settling = write(edit cy, "cy", :isolated, clock: Moment.epoch() - 48h)
+  expect status_of(cy, "oven") == :isolated(settling.id)
+}
+
+test "concurrent reports on different circuits don't conflict" {
+  var ann = Register.new(), bob = Register.new()
+  oven = write(edit ann, "ann", :isolated)
+  lights = write(edit bob, "bob", :restored, "lights")
+  expect status_of(holding([oven, lights]), "oven") == :isolated(oven.id)
+}
+
+test "an isolation with a gap in its history doesn't count until the gap is filled" {
+  var ann = Register.new()
+  first = write(edit ann, "ann", :restored)
+  second = write(edit ann, "ann", :isolated)
+  expect status_of(holding([second]), "oven") == :possibly_live(:missing_reports)
+  expect status_of(holding([second, first]), "oven") == :isolated(second.id)
+}
+
+test "word of a missing report withdraws an isolation, even if it comes from another circuit" {
+  var ann = Register.new()
+  isolation = write(edit ann, "ann", :isolated)
+  write(edit ann, "ann", :restored)
+  lights = write(edit ann, "ann", :isolated, "lights")
+
+  var bob = holding([isolation])
+  bob.merge(each(News { reports: [lights] }, News { known: ann.known }))
+  expect status_of(bob, "oven") == :possibly_live(:missing_reports)
+}
+
+test "an isolation doesn't override a restoration that its device had only heard of" {
+  var ann = Register.new(), bob = Register.new()
+  restoration = write(edit ann, "ann", :restored)
+  bob.merge(News { known: ann.known })
+  write(edit bob, "bob", :isolated)
+  bob.merge(News { reports: [restoration] })
+  expect status_of(bob, "oven") == :possibly_live(:concurrent_reports)
+}
+
+test "reports that each claim to have seen the other settle nothing" {
+  var ann = Register.new(), bob = Register.new()
+  one = write(edit ann, "ann", :isolated)
+  two = write(edit bob, "bob", :restored)
+  looped = holding([Report { ..one, history: bob.held }, Report { ..two, history: ann.held }])
+  expect status_of(looped, "oven") == :possibly_live(:concurrent_reports)
+}
