@@ -47,6 +47,27 @@ pub fn Register.draft(self, author: Str, circuit: Str, action: Action, clock: Mo
   Report { id: @known.next_id(author), circuit, action, history: @held, clock }
 }
 
+// Returns what a peer that holds these reports needs in order to catch up with this register.
+pub fn Register.news_for(self, peer_holds: History) -> News {
+  claim identical(result.known, @known)
+  claim every report in result.reports {
+    not peer_holds.has(report.id)
+      and @reports.has(report.id)
+      and identical(@reports[report.id], report)
+  }
+
+  claim every id, _ in @reports {
+    peer_holds.has(id) or any report in result.reports { report.id == id }
+  }
+
+  var reports = List<Report>()
+  for id, report in @reports {
+    if not peer_holds.has(id) { reports.push(report) }
+  }
+
+  News { reports, known: @known }
+}
+
 pub fn Register.merge(edit self, news: News) {
   // No report is lost or changed.
   claim every id, report in old @reports { @reports.has(id) and identical(@reports[id], report) }

@@ -32,3 +32,24 @@ test "order and repeats make no difference" {
   arrivals = [each(0..3), each(0..3), each(0..3), 2, 1, 0]
   expect holding(arrivals.map(at => reports[at])) == ann
 }
+
+test "a peer is sent just the reports that it lacks" {
+  var ann = Register.new()
+  first = write(edit ann, "ann", :isolated)
+  second = write(edit ann, "ann", :restored)
+  third = write(edit ann, "ann", :isolated)
+
+  var bob = holding([second])
+  news = ann.news_for(bob.held)
+  expect news.reports == [first, third]
+  bob.merge(news)
+  expect bob == ann and ann.news_for(bob.held).reports.is_empty()
+}
+
+test "word of a missing report is passed on" {
+  var ann = Register.new(), cy = Register.new()
+  first = write(edit ann, "ann", :restored)
+  bob = holding([write(edit ann, "ann", :isolated)])
+  cy.merge(bob.news_for(cy.held))
+  expect cy == bob and cy.known.has(first.id)
+}

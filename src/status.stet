@@ -41,6 +41,18 @@ pub fn status_of(register: Register, circuit: Str) -> Status {
     if shows_isolation(register, circuit, id) { result == :isolated(id) }
   }
 
+  // The reason for a doubt is the right one.
+  claim (result == :possibly_live(:missing_reports)) == not has_no_gaps(register)
+  claim if has_no_gaps(register) {
+    is_unreported = every _, report in register.reports { report.circuit != circuit }
+    is_restored = any _, report in register.reports {
+      report.action == :restored and is_latest(register, circuit, report)
+    }
+
+    (result == :possibly_live(:no_reports)) == is_unreported
+      and (result == :possibly_live(:restored)) == is_restored
+  }
+
   // Nobody is told that a circuit is dead by someone who hadn't heard that it was switched on.
   claim if result is :isolated(id) {
     every _, report in register.reports {
