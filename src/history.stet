@@ -1,4 +1,5 @@
 // Causal histories: exact sets of report ids, which stay small however many reports there are.
+import json { Json }
 
 pub type DeviceName = Text
 
@@ -13,6 +14,8 @@ pub type History {
 }
   // A gap comes before each stray, so the report after an author's count is always absent.
   claim every id in @strays { id.number - 1 > (@counts.get(id.author) else 0) }
+
+pub History is Json
 
 type Count = Int where it >= 0
 

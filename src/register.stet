@@ -1,4 +1,5 @@
 // One device's copy of the register: the reports that it holds, and those that it only knows of.
+import json { Json }
 import ./history { History, ReportId }
 import ./report { Action, Report }
 
@@ -8,6 +9,8 @@ pub data News {
   // Reports that exist, whether or not they're enclosed.
   known: History = History.new(),
 }
+
+pub News is Json
 
 // News reveals that a report exists by naming it, enclosing it, or enclosing one that had seen it.
 pub spec fn News.reveals(self, id: ReportId) -> Bool {

@@ -1,0 +1,54 @@
+import ./helpers { write }
+import ./register { Register }
+import ./sim/disk { SimulatedDisk }
+
+with Storage = SimulatedDisk {}
+
+fn three_entries() -> List<News> {
+  var ann = Register.new()
+  first = write(edit ann, "ann", :isolated, "two\nlines, café")
+  second = write(edit ann, "ann", :restored)
+  [News { reports: [first] }, News { known: ann.known }, News { reports: [second] }]
+}
+
+test "any entries read back as they were saved" (entries: List<News>) {
+  for entry in entries { save(entry) }
+  expect recover() == entries
+}
+
+test "a crash at any byte of a save loses only that entry, and later saves are kept" {
+  entries = three_entries()
+  save(entries[0])
+  saved_size = Storage.contents.size
+  save(entries[1])
+  whole = Storage.read_all()
+
+  for cut in saved_size..whole.size {
+    Storage.contents = whole[..cut]
+    expect recover() == [entries[0]]
+    save(entries[2])
+    expect recover() == [entries[0], entries[2]]
+  }
+}
+
+test "a crash during the first save leaves an empty journal" {
+  Storage.tear = 50
+  expect save(three_entries()[0]) fails WriteFailed {}
+  expect recover().is_empty() and Storage.contents.is_empty()
+}
+
+test "a damaged entry isn't skipped or removed" {
+  for entry in three_entries() { save(entry) }
+  damaged = Storage.contents.replace("restored", "rest?red")
+  Storage.contents = damaged
+  expect recover() fails Damaged { line_number: 3 }
+  expect Storage.contents == damaged
+}
+
+test "a clock that's wildly wrong doesn't spoil an entry" {
+  var ann = Register.new()
+  clock = Moment.epoch() + 24h * 365 * each(-17_000, 17_000)
+  entry = News { reports: [write(edit ann, "ann", :restored, clock: clock)] }
+  save(entry)
+  expect recover() == [entry]
+}
