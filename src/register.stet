@@ -71,6 +71,11 @@ pub fn Register.news_for(self, peer_holds: History) -> News {
   News { reports, known: @known }
 }
 
+// Returns whether the register already holds or knows of all that's in the news.
+pub fn Register.covers(self, news: News) -> Bool {
+  @known.has_all(news.known) and news.reports.all(report => @reports.has(report.id))
+}
+
 pub fn Register.merge(edit self, news: News) {
   // No report is lost or changed.
   claim every id, report in old @reports { @reports.has(id) and identical(@reports[id], report) }

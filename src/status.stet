@@ -10,6 +10,7 @@ pub table Doubt      | reason: Str {
   missing_reports    | "reports are missing"
   concurrent_reports | "concurrent reports"
   restored           | "restored"
+  device_down        | "device is down"
 }
 
 // The spec's rule: the device holds this isolation report, it follows every other report for the
@@ -42,6 +43,7 @@ pub fn status_of(register: Register, circuit: Str) -> Status {
   }
 
   // The reason for a doubt is the right one.
+  claim result != :possibly_live(:device_down)
   claim (result == :possibly_live(:missing_reports)) == not has_no_gaps(register)
   claim if has_no_gaps(register) {
     is_unreported = every _, report in register.reports { report.circuit != circuit }

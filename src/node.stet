@@ -1,0 +1,122 @@
+// The rules that each device follows. It saves what it learns before it shows, confirms or sends
+// it.
+import ./history { DeviceName, History, ReportId }
+import ./journal
+import ./register { News, Register }
+import ./report { Action, Report }
+import ./status { Status, shows_isolation, status_of }
+
+// A message may be lost, delayed or repeated, but it isn't altered.
+pub port Radio {
+  send(to: Str, message: Message)
+}
+
+// Every message says which reports its sender knows of, so that doubt spreads as reports do.
+pub data Message { news: News, request: Request? = none }
+
+// Asks for any reports but these.
+pub data Request { from: DeviceName, held: History }
+
+pub data Stopped {}
+
+pub type Node {
+  name: DeviceName,
+  peers: List<DeviceName>,
+  pub readonly register: Register,
+  // Set when a save fails. The node may have dropped a restoration, and can't tell what its journal
+  // now holds, so it does nothing more. Start a new one.
+  pub readonly is_stopped: Bool = false,
+}
+
+// Starts a device for the first time, or after a crash.
+pub fn Node.start(name: Str, peers: [DeviceName]) -> Node {
+  claim if succeeds {
+    last journal.recover returned entries
+      and every news in entries { has_learned(result.register, news) }
+  }
+
+  var register = Register.new()
+  for news in journal.recover() { register.merge(news) }
+  Node { name, peers, register }
+}
+
+pub spec fn has_learned(register: Register, news: News) -> Bool {
+  (every report in news.reports { register.reports.has(report.id) }) and every id: ReportId {
+    if news.known.has(id) { register.known.has(id) }
+  }
+}
+
+pub spec fn keeps_all(earlier: Register, later: Register) -> Bool {
+  every id, report in earlier.reports {
+    later.reports.has(id) and identical(later.reports[id], report)
+  }
+}
+
+pub fn Node.status(self, circuit: Str) -> Status {
+  claim if result is :isolated(id) { not @is_stopped and shows_isolation(@register, circuit, id) }
+
+  if @is_stopped { :possibly_live(:device_down) } else { status_of(@register, circuit) }
+}
+
+// Records an electrician's report, and tells the peers. Returning it confirms that it's saved.
+pub fn Node.record(edit self, circuit: Str, action: Action, clock: Moment) -> Report {
+  claim before Radio.send(_, message) {
+    last journal.save(saved) returned _ and identical(saved, message.news)
+  }
+
+  claim if succeeds {
+    last journal.save(saved) returned _
+      and saved.reports.size == 1
+      and identical(saved.reports[0], result)
+  }
+
+  claim if succeeds { @register.reports.has(result.id) } else { @is_stopped }
+  claim keeps_all(old @register, @register)
+
+  if @is_stopped { fail Stopped {} }
+  report = @register.draft(@name, circuit, action, clock)
+  news = News { reports: [report], known: @register.known }
+  @learn(news)
+  for peer in @peers { Radio.send(peer, Message { news }) }
+  report
+}
+
+// Call this every few seconds. Nothing else is retried, so it's what makes up for lost messages.
+pub fn Node.ask_peers(self) {
+  if @is_stopped { fail Stopped {} }
+  request = Request { from: @name, held: @register.held }
+  message = Message { news: News { known: @register.known }, request }
+  for peer in @peers { Radio.send(peer, message) }
+}
+
+pub fn Node.receive(edit self, message: Message) {
+  claim if succeeds { has_learned(@register, message.news) } else { @is_stopped }
+  claim keeps_all(old @register, @register)
+  claim if not identical(@register, old @register) {
+    last journal.save(saved) returned _ and identical(saved, message.news)
+  }
+
+  claim before Radio.send(_, _) { journal.save never called or journal.save returned _ }
+
+  if @is_stopped { fail Stopped {} }
+  if not @register.covers(message.news) { @learn(message.news) }
+
+  request = message.request else return
+  answer = @register.news_for(request.held)
+  if not answer.reports.is_empty() { Radio.send(request.from, Message { news: answer }) }
+}
+
+// Word of a missing report is saved too, or a restart would bring back an isolation that it
+// withdrew.
+fn Node.learn(edit self, news: News) {
+  claim before Register.merge(_, merged) {
+    last journal.save(saved) returned _ and identical(saved, merged)
+  }
+
+  journal.save(news) catch _ {
+    @is_stopped = true
+    fail Stopped {}
+  }
+
+  @register.merge(news)
+}

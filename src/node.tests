@@ -1,0 +1,84 @@
+import ./helpers { write }
+import ./journal { Storage }
+import ./sim/disk { SimulatedDisk }
+
+// Keeps what the node under test sends.
+type Listener { heard: List<(Text, Message)> = [] }
+
+Listener is Radio {
+  fn send(edit self, to: Str, message: Message) { @heard.push((to, message)) }
+}
+
+with Storage = SimulatedDisk {}, Radio = Listener {}
+
+const now = Moment.epoch()
+
+fn start_ann() -> Node { Node.start("ann", ["bob", "cy"]) }
+
+test "a report goes to every peer, and is still there after a restart" {
+  var ann = start_ann()
+  report = ann.record("oven", :isolated, now)
+  message = Message { news: News { reports: [report] } }
+  expect Radio.heard == [("bob", message), ("cy", message)]
+
+  ann = start_ann()
+  expect ann.status("oven") == :isolated(report.id)
+  expect ann.record("oven", :restored, now).id.number == 2
+}
+
+test "a request is answered only if its sender lacks something" {
+  var ann = start_ann()
+  report = ann.record("oven", :isolated, now)
+  Radio.heard.clear()
+
+  ann.receive(Message { news: News {}, request: Request { from: "bob", held: ann.register.held } })
+  ann.receive(Message { news: News {}, request: Request { from: "cy", held: History.new() } })
+  answer = News { reports: [report], known: ann.register.known }
+  expect Radio.heard == [("cy", Message { news: answer })]
+}
+
+test "a repeated message is saved once" {
+  var ann = start_ann(), bob = Register.new()
+  message = Message { news: News { reports: [write(edit bob, "bob", :isolated)] } }
+  ann.receive(message)
+  ann.receive(message)
+  expect Storage.append.calls.size == 1
+}
+
+test "a restart doesn't bring back an isolation that word of a missing report withdrew" {
+  var ann = start_ann(), bob = Register.new()
+  _ = ann.record("oven", :isolated, now)
+  write(edit bob, "bob", :restored)
+  ann.receive(Message { news: News { known: bob.known } })
+  expect start_ann().status("oven") == :possibly_live(:missing_reports)
+}
+
+test "a node that can't save a restoration stops showing the isolation, and does nothing more" {
+  var ann = start_ann(), bob = Register.new()
+  _ = ann.record("oven", :isolated, now)
+  message = Message { news: News { reports: [write(edit bob, "bob", :restored)] } }
+  Radio.heard.clear()
+
+  Storage.tear = 50
+  if each(true, false) {
+    expect ann.receive(message) fails Stopped {}
+  } else {
+    expect ann.record("oven", :restored, now) fails Stopped {}
+  }
+
+  expect ann.status("oven") == :possibly_live(:device_down)
+  expect ann.record("oven", :isolated, now) fails Stopped {}
+  expect ann.receive(message) fails Stopped {}
+  expect ann.ask_peers() fails Stopped {}
+  expect Radio.heard.is_empty() and Storage.append.calls.size == 2
+}
+
+test "the number of an unconfirmed report is used again only if that report wasn't kept" {
+  (kept, next_number) = each((0, 1), (99, 1), (100, 2))
+  var ann = start_ann()
+  Storage.tear = kept
+  expect ann.record("oven", :restored, now) fails Stopped {}
+
+  ann = start_ann()
+  expect ann.record("oven", :isolated, now).id.number == next_number
+}
