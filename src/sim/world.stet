@@ -1,0 +1,139 @@
+// A crew's devices, each running a real node, on the simulated network.
+import /src/history { DeviceName }
+import /src/journal { Storage }
+import /src/node { Message, Node, Radio }
+import /src/report { Action, Circuit, Report }
+import /src/status { Status }
+import ./disk { Percent, SimulatedDisk }
+import ./network { Network, Packet }
+
+// Every device asks its peers for news at each multiple of this many seconds.
+const request_period = 5
+
+// At the start, a clock that's right says 08:00.
+const start_time = Moment.epoch() + 8h
+
+type Device {
+  disk: SimulatedDisk = SimulatedDisk {},
+  // This is all of the device's memory, so a crash drops it.
+  node: Node? = none,
+  clock_error: Duration = 0s,
+}
+
+// Collects what a node sends during one call.
+type Outbox { messages: List<(DeviceName, Message)> = [] }
+
+Outbox is Radio {
+  fn send(edit self, to: Str, message: Message) { @messages.push((to, message)) }
+}
+
+pub type World {
+  pub readonly crew: List<DeviceName>,
+  pub readonly circuits: List<Circuit>,
+  pub network: Network<Message>,
+  pub readonly crashes: Int = 0,
+  pub readonly torn_writes: Int = 0,
+  devices: Map<DeviceName, Device>,
+}
+
+// The other methods have to be given names from this crew.
+pub fn World.new(crew: [DeviceName], circuits: [Circuit], seed: Int) -> World {
+  devices = Map.of(crew, name => (name, Device {}))
+  var world = World { crew, circuits, network: Network.new(seed), devices }
+  for name in crew { world.restart(name) }
+  world
+}
+
+pub fn World.status(self, name: Str, circuit: Str) -> Status {
+  node = @devices[name].node else return :possibly_live(:device_down)
+  node.status(circuit)
+}
+
+// Returns none if the device is down, or goes down before it confirms the report.
+pub fn World.record(edit self, name: Str, circuit: Str, action: Action) -> Report? {
+  clock = start_time + 1s * @network.now + @devices[name].clock_error
+  edit device = @devices[name]
+  edit node = device.node else return none
+
+  var outbox = Outbox {}
+  report: Report? = with Storage = edit device.disk, Radio = edit outbox {
+    node.record(circuit, action, clock) catch _ { none }
+  }
+
+  @finish_call(name, outbox)
+  report
+}
+
+pub fn World.crash(edit self, name: Str) {
+  if @devices[name].node.take() is not none { @crashes += 1 }
+}
+
+// The device will lose power during its next save, once this much has been written.
+pub fn World.crash_during_save(edit self, name: Str, kept: Percent) {
+  @devices[name].disk.tear = kept
+}
+
+// Does nothing to a device that's up.
+pub fn World.restart(edit self, name: Str) {
+  peers = @crew.filter(peer => peer != name)
+  edit device = @devices[name]
+  if device.node is not none { return }
+  device.node = with Storage = edit device.disk {
+    Node.start(name, peers) catch _ { panic("a simulated disk only ever tears its last entry") }
+  }
+}
+
+pub fn World.set_clock_error(edit self, name: Str, error: Duration) {
+  @devices[name].clock_error = error
+}
+
+pub fn World.wait(edit self, seconds: Int) {
+  for _ in 0..seconds {
+    for packet in @network.tick() { @deliver(packet) }
+    if @network.now % request_period == 0 {
+      for name in copy @crew { @ask_peers(name) }
+    }
+  }
+}
+
+// Ends every fault, and waits just long enough for the backlog, one request and its answer.
+pub fn World.settle(edit self) {
+  @network.heal()
+  for name in copy @crew {
+    @devices[name].disk.tear = none
+    @restart(name)
+  }
+
+  @wait(request_period + 2)
+}
+
+fn World.ask_peers(edit self, name: Str) {
+  node = @devices[name].node else return
+  var outbox = Outbox {}
+  with Radio = edit outbox {
+    node.ask_peers() catch _ { panic("a stopped node is dropped at once") }
+  }
+
+  @finish_call(name, outbox)
+}
+
+fn World.deliver(edit self, packet: Packet<Message>) {
+  edit device = @devices[packet.to]
+  edit node = device.node else return
+
+  var outbox = Outbox {}
+  with Storage = edit device.disk, Radio = edit outbox {
+    node.receive(packet.payload) catch _ {}  // The node has stopped, which `finish_call` sees.
+  }
+
+  @finish_call(packet.to, outbox)
+}
+
+// Whatever a node sent goes out, even if it then lost power.
+fn World.finish_call(edit self, name: Str, take outbox: Outbox) {
+  for (to, payload) in take outbox.messages { @network.send(Packet { from: name, to, payload }) }
+  if @devices[name].node is some(node) and node.is_stopped {
+    @torn_writes += 1
+    @crash(name)
+  }
+}

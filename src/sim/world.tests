@@ -1,0 +1,71 @@
+import ./network { Conditions }
+
+fn three_devices(seed: Int = 1) -> World { World.new(["ann", "bob", "cy"], ["oven"], seed) }
+
+fn World.must_record(edit self, name: Str, action: Action) -> ignorable Report {
+  @record(name, "oven", action) else panic("the device is up")
+}
+
+fn World.all_show(self, status: Status) -> Bool {
+  @crew.all(name => @status(name, "oven") == status)
+}
+
+test "a report reaches the crew in a second" {
+  var world = three_devices()
+  report = world.must_record("ann", :isolated)
+  expect world.status("bob", "oven") == :possibly_live(:no_reports)
+  world.wait(1)
+  expect world.all_show(:isolated(report.id))
+}
+
+test "a report is relayed between devices that never meet, even after its author crashes" {
+  var world = three_devices()
+  world.network.set_link("ann", "cy", false)
+  report = world.must_record("ann", :isolated)
+  world.wait(1)
+  world.crash("ann")
+  world.wait(request_period + 2)
+  expect world.status("cy", "oven") == :isolated(report.id)
+}
+
+test "reports made at the same moment are concurrent, whichever clock is ahead" {
+  var world = three_devices()
+  world.set_clock_error("ann", each(-1h, 0s, 1h))
+  world.must_record("ann", :isolated)
+  world.must_record("bob", :restored)
+  world.must_record("cy", :isolated)
+  world.wait(1)
+  expect world.all_show(:possibly_live(:concurrent_reports))
+}
+
+test "a report that only one disk holds survives a crash of the whole crew" {
+  var world = three_devices()
+  world.network.set_online("ann", false)
+  report = world.must_record("ann", :isolated)
+  for name in ["ann", "bob", "cy"] { world.crash(name) }
+  expect world.all_show(:possibly_live(:device_down))
+  expect world.record("ann", "oven", :restored) is none
+
+  world.wait(each(0..request_period))
+  world.settle()
+  expect world.all_show(:isolated(report.id))
+}
+
+test "a device that loses power while saving a peer's report gets it again" {
+  var world = three_devices()
+  world.crash_during_save("bob", each(0, 50, 100))
+  report = world.must_record("ann", :isolated)
+  world.wait(1)
+  expect world.status("bob", "oven") == :possibly_live(:device_down) and world.torn_writes == 1
+  world.settle()
+  expect world.all_show(:isolated(report.id))
+}
+
+test "devices come to agree on a network that stays bad" {
+  var world = three_devices(each(0..20))
+  world.network.conditions = Conditions { loss: 70, repeat: 30, delay: 20 }
+  world.must_record("ann", :restored)
+  report = world.must_record("ann", :isolated)
+  world.wait(1000)
+  expect world.all_show(:isolated(report.id))
+}
