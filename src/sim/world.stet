@@ -1,9 +1,12 @@
-// A crew's devices, each running a real node, on the simulated network.
+// A crew's devices, each running a real node, on the simulated network. Each device is
+// audited whenever it learns something or restarts.
+import bitset { BitSet }
 import /src/history { DeviceName }
 import /src/journal { Storage }
 import /src/node { Message, Node, Radio }
 import /src/report { Action, Circuit, Report }
 import /src/status { Status }
+import ./audit { Audit }
 import ./disk { Percent, SimulatedDisk }
 import ./network { Network, Packet }
 
@@ -27,19 +30,30 @@ Outbox is Radio {
   fn send(edit self, to: Str, message: Message) { @messages.push((to, message)) }
 }
 
+// Only the audit reads `sender_knew`.
+pub data Parcel { message: Message, sender_knew: BitSet }
+
+pub type Violation =
+  | wrong_status(device: DeviceName, circuit: Circuit, shown: Status, expected: Status)
+  | wrong_reports(device: DeviceName)
+  | not_caught_up(device: DeviceName)
+
 pub type World {
   pub readonly crew: List<DeviceName>,
   pub readonly circuits: List<Circuit>,
-  pub network: Network<Message>,
+  pub network: Network<Parcel>,
   pub readonly crashes: Int = 0,
   pub readonly torn_writes: Int = 0,
+  pub readonly audit: Audit,
+  // The first rule that was broken.
+  pub readonly violation: Violation? = none,
   devices: Map<DeviceName, Device>,
 }
 
 // The other methods have to be given names from this crew.
 pub fn World.new(crew: [DeviceName], circuits: [Circuit], seed: Int) -> World {
   devices = Map.of(crew, name => (name, Device {}))
-  var world = World { crew, circuits, network: Network.new(seed), devices }
+  var world = World { crew, circuits, network: Network.new(seed), audit: Audit.new(crew), devices }
   for name in crew { world.restart(name) }
   world
 }
@@ -54,13 +68,16 @@ pub fn World.record(edit self, name: Str, circuit: Str, action: Action) -> Repor
   clock = start_time + 1s * @network.now + @devices[name].clock_error
   edit device = @devices[name]
   edit node = device.node else return none
+  is_kept_anyway = device.disk.tear == 100
 
   var outbox = Outbox {}
   report: Report? = with Storage = edit device.disk, Radio = edit outbox {
     node.record(circuit, action, clock) catch _ { none }
   }
 
+  if report is not none or is_kept_anyway { @audit.note_report(name, circuit, action) }
   @finish_call(name, outbox)
+  @check(name)
   report
 }
 
@@ -81,6 +98,8 @@ pub fn World.restart(edit self, name: Str) {
   device.node = with Storage = edit device.disk {
     Node.start(name, peers) catch _ { panic("a simulated disk only ever tears its last entry") }
   }
+
+  @check(name)
 }
 
 pub fn World.set_clock_error(edit self, name: Str, error: Duration) {
@@ -105,6 +124,14 @@ pub fn World.settle(edit self) {
   }
 
   @wait(request_period + 2)
+
+  // Devices that hold every report and pass the audit all show the same.
+  for name in copy @crew {
+    @check(name)
+    if @devices[name].node?.register.reports.size != @audit.report_count() {
+      @note_violation(:not_caught_up(name))
+    }
+  }
 }
 
 fn World.ask_peers(edit self, name: Str) {
@@ -117,23 +144,52 @@ fn World.ask_peers(edit self, name: Str) {
   @finish_call(name, outbox)
 }
 
-fn World.deliver(edit self, packet: Packet<Message>) {
+fn World.deliver(edit self, packet: Packet<Parcel>) {
+  Parcel { message, sender_knew } = packet.payload
   edit device = @devices[packet.to]
   edit node = device.node else return
+  is_kept_anyway = device.disk.tear == 100
 
   var outbox = Outbox {}
   with Storage = edit device.disk, Radio = edit outbox {
-    node.receive(packet.payload) catch _ {}  // The node has stopped, which `finish_call` sees.
+    node.receive(message) catch _ {}  // The node has stopped, which is handled below.
   }
 
+  is_kept = not node.is_stopped or is_kept_anyway
+  has_learned = is_kept and @audit.note_message(packet.to, message.news.reports, sender_knew)
   @finish_call(packet.to, outbox)
+  if has_learned { @check(packet.to) }
 }
 
 // Whatever a node sent goes out, even if it then lost power.
 fn World.finish_call(edit self, name: Str, take outbox: Outbox) {
-  for (to, payload) in take outbox.messages { @network.send(Packet { from: name, to, payload }) }
+  for (to, message) in take outbox.messages {
+    payload = Parcel { message, sender_knew: @audit.known_to(name) }
+    @network.send(Packet { from: name, to, payload })
+  }
+
   if @devices[name].node is some(node) and node.is_stopped {
     @torn_writes += 1
     @crash(name)
   }
+}
+
+fn World.check(edit self, name: Str) {
+  if @find_violation(name) is some(violation) { @note_violation(violation) }
+}
+
+fn World.find_violation(self, name: Str) -> Violation? {
+  node = try @devices[name].node
+  if not @audit.has_saved(name, node.register.reports) { return :wrong_reports(name) }
+  for circuit in @circuits {
+    shown = node.status(circuit)
+    expected = @audit.expected_status(name, circuit)
+    if shown != expected { return :wrong_status(name, circuit, shown, expected) }
+  }
+
+  none
+}
+
+fn World.note_violation(edit self, take violation: Violation) {
+  if @violation is none { @violation = violation }
 }

@@ -7,7 +7,7 @@ fn World.must_record(edit self, name: Str, action: Action) -> ignorable Report {
 }
 
 fn World.all_show(self, status: Status) -> Bool {
-  @crew.all(name => @status(name, "oven") == status)
+  @violation is none and @crew.all(name => @status(name, "oven") == status)
 }
 
 test "a report reaches the crew in a second" {
@@ -68,4 +68,44 @@ test "devices come to agree on a network that stays bad" {
   report = world.must_record("ann", :isolated)
   world.wait(1000)
   expect world.all_show(:isolated(report.id))
+}
+
+// The tests below sabotage a device, to show that the audit would notice a faulty one.
+
+test "the audit notices a saved report that's lost in a crash" {
+  var world = three_devices()
+  world.must_record("ann", :isolated)
+  world.crash("ann")
+  world.devices["ann"].disk.contents.clear()
+  world.restart("ann")
+  expect world.violation == :wrong_reports("ann")
+}
+
+test "the audit notices an isolation that's shown despite a gap" {
+  var world = three_devices()
+  isolation = world.must_record("ann", :isolated)
+  world.wait(1)
+  before_the_gap = copy world.devices["bob"].disk.contents
+
+  // Bob misses a restoration, and then hears of it from a request.
+  world.network.set_online("bob", false)
+  world.must_record("ann", :restored)
+  world.network.set_online("bob", true)
+  world.wait(request_period)
+  expect world.status("bob", "oven") == :possibly_live(:missing_reports) and world.violation is none
+
+  world.crash("bob")
+  world.devices["bob"].disk.contents = before_the_gap
+  world.restart("bob")
+  expect world.violation
+    == :wrong_status("bob", "oven", :isolated(isolation.id), :possibly_live(:missing_reports))
+}
+
+test "the audit notices a device that never catches up" {
+  var world = three_devices()
+  world.network.set_online("ann", false)
+  world.must_record("ann", :isolated)
+  world.devices["bob"].node = with Storage = SimulatedDisk {} { Node.start("bob", []) }
+  world.settle()
+  expect world.violation == :not_caught_up("bob")
 }

@@ -1,0 +1,86 @@
+// Keeps its own account of what each device has been told, and checks the devices against it. It's
+// a second, plain version of the spec's rules, so it must never call the nodes' code or read a
+// History.
+import bitset { BitSet }
+import /src/history { DeviceName, ReportId }
+import /src/report { Action, Circuit, Report }
+import /src/status { Status }
+
+// A report as it was really made. The sets in this module hold positions in the list of all facts.
+type Fact { id: ReportId, circuit: Circuit, action: Action, had_seen: BitSet }
+
+type Account { written: Int = 0, held: BitSet = BitSet.new(), known: BitSet = BitSet.new() }
+
+pub type Audit {
+  facts: List<Fact> = [],
+  positions: Map<ReportId, Size> = Map(),
+  by_circuit: Map<Circuit, List<Size>> = Map(),
+  accounts: Map<DeviceName, Account>,
+}
+
+pub fn Audit.new(crew: [DeviceName]) -> Audit {
+  Audit { accounts: Map.of(crew, name => (name, Account {})) }
+}
+
+pub fn Audit.report_count(self) -> Size { @facts.size }
+
+pub fn Audit.known_to(self, name: Str) -> BitSet { @accounts[name].known }
+
+// Notes that a device's own report has reached its disk.
+pub fn Audit.note_report(edit self, name: Str, circuit: Str, action: Action) {
+  position = @facts.size
+  edit account = @accounts[name]
+  account.written += 1
+  id = ReportId { author: name, number: account.written }
+  @facts.push(Fact { id, circuit, action, had_seen: account.held })
+  @positions[id] = position
+  @by_circuit.get_or_insert(circuit, []).push(position)
+  account.held.add(position)
+  account.known.add(position)
+}
+
+// Notes that a device has taken in a message. Returns whether it should have learned anything.
+pub fn Audit.note_message(edit self, name: Str, reports: [Report], sender_knew: BitSet) -> Bool {
+  edit account = @accounts[name]
+  var has_learned = not account.known.has_all(sender_knew)
+  account.known.add_all(sender_knew)
+  for report in reports {
+    // A report that was never saved is left out, so the device will be found to hold too many.
+    position = @positions.get(report.id) else {
+      has_learned = true
+      continue
+    }
+
+    if account.held.add(position) { has_learned = true }
+  }
+
+  has_learned
+}
+
+pub fn Audit.expected_status(self, name: Str, circuit: Str) -> Status {
+  account = @accounts[name]
+  if not account.held.has_all(account.known) { return :possibly_live(:missing_reports) }
+
+  positions = @by_circuit.get(circuit) else return :possibly_live(:no_reports)
+  held = positions.filter(position => account.held.has(position))
+
+  // Only the one that was really made last can have seen all the others.
+  last = held.last() else return :possibly_live(:no_reports)
+  fact = @facts[last]
+  if held.any(other => other != last and not fact.had_seen.has(other)) {
+    return :possibly_live(:concurrent_reports)
+  }
+
+  if fact.action == :isolated { :isolated(fact.id) } else { :possibly_live(:restored) }
+}
+
+// Returns whether these are exactly the reports that have reached the device's disk.
+pub fn Audit.has_saved(self, name: Str, reports: Map<ReportId, Report>) -> Bool {
+  held = @accounts[name].held
+  reports.size == held.count() and held.iter().all(position => {
+    fact = @facts[position]
+    reports.get(fact.id) is some(report)
+      and report.circuit == fact.circuit
+      and report.action == fact.action
+  })
+}
