@@ -1,0 +1,127 @@
+// What happens in a simulation, and the script format that describes it.
+import /src/history { DeviceName }
+import /src/report { Action, Circuit }
+import /src/status { Doubt }
+import ./disk { Percent }
+import ./network { Conditions }
+
+// The steps name only these devices and circuits.
+pub data Scenario { crew: List<DeviceName>, circuits: List<Circuit>, steps: List<Step> }
+
+pub type Step =
+  | record(device: DeviceName, circuit: Circuit, action: Action)
+  | wait(seconds: u32)
+  | set_conditions(Conditions)
+  | set_online(device: DeviceName, is_online: Bool)
+  | set_link(a: DeviceName, b: DeviceName, is_up: Bool)
+  | crash(device: DeviceName)
+  | crash_during_save(device: DeviceName, kept: Percent)
+  | restart(device: DeviceName)
+  | set_clock_error(device: DeviceName, seconds: i32)
+  | settle
+  | show
+  | expect_status(devices: List<DeviceName>, circuit: Circuit, expected: Expected)
+
+pub type Expected = isolated | possibly_live(Doubt)
+
+pub data ScriptError { line_number: Int, message: Text }
+
+type BadLine { message: Text }
+
+// Circuits have to be declared, so that a misspelled restoration can't leave one looking isolated.
+pub fn parse(script: Str) -> Scenario {
+  var scenario = Scenario { crew: [], circuits: [], steps: [] }
+  lines = script.lines()
+  for index, line in lines {
+    words = line.cut('#').0.words().list()
+    if words.is_empty() { continue }
+    scenario.add_line(words) catch e {
+      fail ScriptError { line_number: index + 1, message: e.message }
+    }
+  }
+
+  if scenario.circuits.is_empty() {
+    fail ScriptError { line_number: lines.size + 1, message: header_hint }
+  }
+
+  scenario
+}
+
+const header_hint = "a script begins with `crew NAME...` and then `circuits NAME...`"
+
+fn Scenario.add_line(edit self, words: [Str]) {
+  if @crew.is_empty() {
+    @crew = declared_names("crew", words)
+  } else if @circuits.is_empty() {
+    @circuits = declared_names("circuits", words)
+  } else {
+    @steps.push(@parse_step(words))
+  }
+}
+
+fn declared_names(keyword: Str, words: [Str]) -> List<Text> {
+  if words.size < 2 or words[0] != keyword { fail BadLine { message: header_hint } }
+  var names = Set<Text>()
+  for name in words[1..] {
+    if name.char_list().any(c => c.is_unsafe_to_print()) {
+      fail BadLine { message: "a name can't hold a control character" }
+    }
+
+    if not names.add(name) { fail BadLine { message: "{name} is listed twice" } }
+  }
+
+  names.into_list()
+}
+
+fn Scenario.parse_step(self, words: [Str]) -> Step {
+  match words {
+    ["isolate", name, circuit] => :record(@device(name), @circuit(circuit), :isolated)
+    ["restore", name, circuit] => :record(@device(name), @circuit(circuit), :restored)
+    ["wait", time] => :wait(seconds(time))
+    ["network", "loss", loss, "repeat", repeat, "delay", delay] => :set_conditions(Conditions {
+      loss: percent(loss),
+      repeat: percent(repeat),
+      delay: seconds(delay),
+    })
+    ["offline", name] => :set_online(@device(name), false)
+    ["online", name] => :set_online(@device(name), true)
+    ["cut", a, b] => :set_link(@device(a), @device(b), false)
+    ["mend", a, b] => :set_link(@device(a), @device(b), true)
+    ["crash", name] => :crash(@device(name))
+    ["crash", name, "saving", kept] => :crash_during_save(@device(name), percent(kept))
+    ["restart", name] => :restart(@device(name))
+    ["clock", name, error] => :set_clock_error(@device(name), clock_error(error))
+    ["settle"] => :settle
+    ["show"] => :show
+    ["expect", circuit, word] => :expect_status(@crew, @circuit(circuit), expected(word))
+    ["expect", name, circuit, word] =>
+      :expect_status([@device(name)], @circuit(circuit), expected(word))
+    else => fail BadLine { message: "`{words.join(" ")}` isn't a step" }
+  }
+}
+
+fn Scenario.device(self, name: Str) -> DeviceName {
+  if not @crew.has(name) { fail BadLine { message: "{name} isn't in the crew" } }
+  name
+}
+
+fn Scenario.circuit(self, name: Str) -> Circuit {
+  if not @circuits.has(name) { fail BadLine { message: "{name} isn't one of the circuits" } }
+  name
+}
+
+fn expected(word: Str) -> Expected {
+  if word == "isolated" { return :isolated }
+  doubts = Doubt.all.map(doubt => doubt.name).join(", ")
+  :possibly_live(Doubt.from_name(word)
+    else fail BadLine { message: "{word} isn't one of isolated, {doubts}" })
+}
+
+fn percent(word: Str) -> Percent { Percent(number(word, 0, 100)) }
+fn seconds(word: Str) -> u32 { u32(number(word, 0, u32.max_value())) }
+fn clock_error(word: Str) -> i32 { i32(number(word, i32.min_value(), i32.max_value())) }
+
+fn number(word: Str, low: Int, high: Int) -> Int {
+  if word.to_int() is some(n) and low <= n <= high { return n }
+  fail BadLine { message: "{word} isn't a whole number from {low} to {high}" }
+}

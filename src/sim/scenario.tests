@@ -1,0 +1,53 @@
+const header = "crew ann bob\ncircuits oven\n"
+
+fn step(line: Str) -> Step { parse("{header}{line}").steps[0] }
+
+fn error_for(script: Str) -> Text {
+  _ = parse(script) catch e { return "{e.line_number}: {e.message}" }
+  "no error"
+}
+
+test "comments, blank lines and extra spaces are skipped" {
+  expect parse("# A job\r\ncrew ann  bob\n\n circuits oven # one\nshow")
+    == Scenario { crew: ["ann", "bob"], circuits: ["oven"], steps: [:show] }
+}
+
+test "each kind of step is read" {
+  expect step("isolate ann oven") == :record("ann", "oven", :isolated)
+  expect step("restore bob oven") == :record("bob", "oven", :restored)
+  expect step("wait 7") == :wait(7)
+  expect step("network loss 1 repeat 2 delay 3")
+    == :set_conditions(Conditions { loss: 1, repeat: 2, delay: 3 })
+  expect step("offline ann") == :set_online("ann", false)
+  expect step("online ann") == :set_online("ann", true)
+  expect step("cut ann bob") == :set_link("ann", "bob", false)
+  expect step("mend ann bob") == :set_link("ann", "bob", true)
+  expect step("crash ann") == :crash("ann")
+  expect step("crash ann saving 40") == :crash_during_save("ann", 40)
+  expect step("restart ann") == :restart("ann")
+  expect step("clock ann -60") == :set_clock_error("ann", -60)
+  expect step("settle") == :settle
+  expect step("expect oven isolated") == :expect_status(["ann", "bob"], "oven", :isolated)
+  expect step("expect bob oven restored")
+    == :expect_status(["bob"], "oven", :possibly_live(:restored))
+}
+
+test "a mistake is reported with its line" {
+  expect error_for("") == "1: {header_hint}"
+  expect error_for("crew\n") == "1: {header_hint}"
+  expect error_for("crew ann\nshow") == "2: {header_hint}"
+  expect error_for("crew ann ann") == "1: ann is listed twice"
+  expect error_for("crew a\u{1b}n") == "1: a name can't hold a control character"
+  expect error_for("{header}restore ann Oven") == "3: Oven isn't one of the circuits"
+  expect error_for("{header}crash cy") == "3: cy isn't in the crew"
+  expect error_for("{header}crash ann saving 101") == "3: 101 isn't a whole number from 0 to 100"
+  expect error_for("{header}wait -1") == "3: -1 isn't a whole number from 0 to 4294967295"
+  expect error_for("{header}isolate ann") == "3: `isolate ann` isn't a step"
+  expect error_for("{header}expect oven dead")
+    .starts_with("3: dead isn't one of isolated, no_reports")
+}
+
+test "no text makes the parser panic" (start: Text, rest: Text) {
+  _ = error_for(start)
+  _ = error_for("{header}{each("", "wait ", "clock ann ", "expect oven ")}{rest}")
+}
