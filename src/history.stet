@@ -6,6 +6,8 @@ pub type DeviceName = Text
 // A device numbers its own reports 1, 2, 3 and so on.
 pub data ReportId { author: DeviceName, number: Int } where number >= 1
 
+pub fn ReportId.label(self) -> Text { "{@author}#{@number}" }
+
 // A version vector, plus the few ids that arrived ahead of their author's earlier ones.
 pub type History {
   // The history has each author's reports from 1 up to this number.

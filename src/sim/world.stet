@@ -58,6 +58,8 @@ pub fn World.new(crew: [DeviceName], circuits: [Circuit], seed: Int) -> World {
   world
 }
 
+pub fn World.is_up(self, name: Str) -> Bool { @devices[name].node is not none }
+
 pub fn World.status(self, name: Str, circuit: Str) -> Status {
   node = @devices[name].node else return :possibly_live(:device_down)
   node.status(circuit)

@@ -1,0 +1,129 @@
+// Plays a scenario, and tells the story of it.
+import time
+import unicode
+import /src/status { Status }
+import ./scenario { Expected, Scenario, Step }
+import ./world { Violation, World }
+
+// A rule was broken, or a script's expectation wasn't met.
+pub data Failed { second: Int, message: Text }
+
+// Passes each line of the story to `say`. Every scenario ends by settling, to check agreement.
+pub fn play(scenario: Scenario, seed: Int, say: fn(Str)) -> World {
+  var world = World.new(scenario.crew, scenario.circuits, seed)
+  for step in scenario.steps + [:settle, :show] {
+    take_step(edit world, step, say)
+    if world.violation is some(violation) {
+      fail Failed { second: world.network.now, message: describe_violation(violation) }
+    }
+  }
+
+  world
+}
+
+fn take_step(edit world: World, step: Step, say: fn(Str)) {
+  now = world.network.now
+  match step {
+    :record(device, circuit, action) => {
+      was_up = world.is_up(device)
+      outcome = match world.record(device, circuit, action) {
+        some(report) =>
+          "saved as {report.id.label()}, at {time.time_of_day(report.clock)} by its clock"
+        none if was_up => "not confirmed, as the power failed during the save"
+        none => "not saved, as the device is down"
+      }
+
+      say(stamped(now, "{device} reports {circuit} {action.name}: {outcome}"))
+    }
+    :wait(seconds) => for _ in 0..seconds {
+      were_up = world.crew.filter(device => world.is_up(device))
+      world.wait(1)
+      for device in were_up.filter(device => not world.is_up(device)) {
+        say(stamped(world.network.now, "{device} loses power during a save"))
+      }
+
+      if world.violation is not none { return }
+    }
+    :set_conditions(conditions) => {
+      world.network.conditions = conditions
+      rates = "loses {conditions.loss}% of messages, repeats {conditions.repeat}%"
+      say(stamped(now, "the network {rates} and delays them by up to {conditions.delay}s"))
+    }
+    :set_online(device, is_online) => {
+      world.network.set_online(device, is_online)
+      say(stamped(now, "{device} goes {if is_online { "online" } else { "offline" }}"))
+    }
+    :set_link(a, b, is_up) => {
+      world.network.set_link(a, b, is_up)
+      say(stamped(now, "the link between {a} and {b} is {if is_up { "mended" } else { "cut" }}"))
+    }
+    :crash(device) => if world.is_up(device) {
+      world.crash(device)
+      say(stamped(now, "{device} crashes"))
+    }
+    :crash_during_save(device, kept) => {
+      world.crash_during_save(device, kept)
+      say(stamped(now, "{device} will lose power {kept}% of the way through its next save"))
+    }
+    :restart(device) => if not world.is_up(device) {
+      world.restart(device)
+      say(stamped(now, "{device} restarts"))
+    }
+    :set_clock_error(device, seconds) => {
+      world.set_clock_error(device, 1s * Int(seconds))
+      direction = if seconds < 0 { "slow" } else { "fast" }
+      say(stamped(now, "{device}'s clock is now {Int(seconds).abs()}s {direction}"))
+    }
+    :settle => {
+      say(stamped(now, "all faults end, and messages flow again"))
+      world.settle()
+    }
+    :show => for line in display(world).lines() { say(line) }
+    :expect_status(devices, circuit, expected) => for device in devices {
+      shown = world.status(device, circuit)
+      if not meets(shown, expected) {
+        message = "{device} shows {circuit} as {describe(shown)}, which the script doesn't expect"
+        fail Failed { second: now, message }
+      }
+    }
+  }
+}
+
+fn stamped(second: Int, text: Str) -> Text { "{"{second}s".pad_start(5)}  {text}" }
+
+fn meets(shown: Status, expected: Expected) -> Bool {
+  match shown {
+    :isolated(_) => expected == :isolated
+    :possibly_live(doubt) => expected == :possibly_live(doubt)
+  }
+}
+
+// Returns a table with a row for each circuit and status, and the devices that show it.
+fn display(world: World) -> Text {
+  var rows = List<List<Text>>()
+  for circuit in world.circuits {
+    for status, devices in world.crew.group_by(device => world.status(device, circuit)) {
+      who = if devices.size == world.crew.size { "every device" } else { devices.join(", ") }
+      rows.push(["       | {circuit}", describe(status), "on {who}"])
+    }
+  }
+
+  unicode.format_table(rows, [])
+}
+
+fn describe(status: Status) -> Text {
+  match status {
+    :isolated(id) => "ISOLATED ({id.label()})"
+    :possibly_live(doubt) => "POSSIBLY LIVE ({doubt.reason})"
+  }
+}
+
+fn describe_violation(violation: Violation) -> Text {
+  match violation {
+    :wrong_status(device, circuit, shown, expected) => {
+      "{device} shows {circuit} as {describe(shown)}, but should show {describe(expected)}"
+    }
+    :wrong_reports(device) => "{device} doesn't hold exactly the reports that it saved"
+    :not_caught_up(device) => "{device} still lacks reports, though messages flow again"
+  }
+}
