@@ -2,16 +2,33 @@
 import cli
 import io
 import system
+import ./sim/disk { Percent }
+import ./sim/network { Conditions }
 import ./sim/play { Failed, play }
-import ./sim/scenario { Scenario }
+import ./sim/scenario
+import ./sim/shift { Positive, Shift }
+import ./sim/totals { Totals }
 
 // Simulates crew devices that share reports of which circuits are isolated.
 type Command =
   | run(script: cli.FileOrDash, RunOptions)  // play a scripted scenario
+  | random(RandomOptions)                    // play made-up shifts, full of faults
 
 data RunOptions {
   seed: Int = 1,  // decides which messages are lost, delayed and repeated
 }
+
+data RandomOptions {
+  seed: Int = 1,           // the first run's seed. Each later run takes the next
+  runs: Positive = 1,      // how many shifts to play
+  devices: Positive = 4,   // how many devices the crew has
+  circuits: Positive = 6,  // how many circuits the building has
+  reports: Size = 100,     // how many reports the crew tries to make in a shift
+  loss: Percent = 30,      // the percentage of messages that are lost
+  repeat: Percent = 10,    // the percentage of messages that arrive twice
+  delay: u32 = 8,          // the longest that a message is held up, in seconds
+  story: Bool,             // print each step
+} where seed.checked_add(runs - 1) is not none, "the last run's seed would be too large"
 
 Command is cli.Cli
 
@@ -22,6 +39,7 @@ fn main() -> u8 {
   command = cli.read<Command>("panel") catch e { return cli.report(e) }
   match command {
     :run(script, options) => run_script(script, options.seed)
+    :random(options) => run_shifts(options)
   }
 }
 
@@ -35,13 +53,37 @@ fn run_script(file: cli.FileOrDash, seed: Int) -> u8 {
     return complain(exit_bad_input, "line {e.line_number}: {e.message}")
   }
 
-  narrate(parsed, seed)
-}
-
-fn narrate(story: Scenario, seed: Int) -> u8 {
-  world = play(story, seed, line => Console.print(line)) catch e { return report_failure(e, seed) }
+  world = play(parsed, seed, line => Console.print(line)) catch e { return report_failure(e, seed) }
   saved = world.audit.report_count().with_noun("saved report", "saved reports")
   Console.print("ok: every device agrees and holds {saved}, and none broke a rule")
+  0
+}
+
+fn run_shifts(options: RandomOptions) -> u8 {
+  conditions = Conditions { loss: options.loss, repeat: options.repeat, delay: options.delay }
+  shift = Shift {
+    devices: options.devices,
+    circuits: options.circuits,
+    reports: options.reports,
+    conditions,
+  }
+
+  var totals = Totals {}
+  for run in 0..options.runs {
+    seed = options.seed + run
+    world = play(shift.scenario(seed), seed, line => if options.story {
+      Console.print(line)
+    }) catch e {
+      return report_failure(e, seed)
+    }
+
+    totals.add(world)
+  }
+
+  for line in totals.lines() { Console.print(line) }
+  Console.print(
+    "ok: {options.runs.with_noun("run", "runs")} ended in agreement, with no rule broken"
+  )
   0
 }
 

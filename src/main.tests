@@ -39,3 +39,21 @@ test "a bad or missing script exits with 2, before anything is played" with scen
       == CommandResult { exit_code: 2, stderr: "panel: \"x\": no such file or folder\n" }
   })
 }
+
+test "a seed always gives the same shift, and another gives another" with scenarios {
+  with_tool(() => {
+    first = run_command("random --reports 10 --story --seed 5")
+    expect first.exit_code == 0
+    expect first.stdout.ends_with("ok: 1 run ended in agreement, with no rule broken\n")
+    expect run_command("random --reports 10 --story --seed 5") == first
+    expect run_command("random --reports 10 --story --seed 6") != first
+  })
+}
+
+test "an option that's out of range is refused" with scenarios {
+  option = each("--devices 0", "--loss 101", "--reports -1", "--runs 2 --seed 9223372036854775807")
+  with_tool(() => {
+    result = run_command("random {option}")
+    expect result.exit_code == 2 and result.stdout.is_empty()
+  })
+}

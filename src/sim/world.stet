@@ -38,12 +38,26 @@ pub type Violation =
   | wrong_reports(device: DeviceName)
   | not_caught_up(device: DeviceName)
 
+// How many statuses have been audited, and how many of those were of each telling kind.
+pub data Checks { total: Int = 0, isolated: Int = 0, concurrent: Int = 0, missing: Int = 0 }
+
+fn Checks.count(edit self, status: Status) {
+  @total += 1
+  match status {
+    :isolated(_) => @isolated += 1
+    :possibly_live(:concurrent_reports) => @concurrent += 1
+    :possibly_live(:missing_reports) => @missing += 1
+    :possibly_live(_) => {}
+  }
+}
+
 pub type World {
   pub readonly crew: List<DeviceName>,
   pub readonly circuits: List<Circuit>,
   pub network: Network<Parcel>,
   pub readonly crashes: Int = 0,
   pub readonly torn_writes: Int = 0,
+  pub readonly checks: Checks = Checks {},
   pub readonly audit: Audit,
   // The first rule that was broken.
   pub readonly violation: Violation? = none,
@@ -177,19 +191,19 @@ fn World.finish_call(edit self, name: Str, take outbox: Outbox) {
 }
 
 fn World.check(edit self, name: Str) {
-  if @find_violation(name) is some(violation) { @note_violation(violation) }
-}
+  node = @devices[name].node else return
+  if not @audit.has_saved(name, node.register.reports) {
+    return @note_violation(:wrong_reports(name))
+  }
 
-fn World.find_violation(self, name: Str) -> Violation? {
-  node = try @devices[name].node
-  if not @audit.has_saved(name, node.register.reports) { return :wrong_reports(name) }
   for circuit in @circuits {
     shown = node.status(circuit)
     expected = @audit.expected_status(name, circuit)
-    if shown != expected { return :wrong_status(name, circuit, shown, expected) }
+    @checks.count(shown)
+    if shown != expected {
+      return @note_violation(:wrong_status(name, circuit, shown, expected))
+    }
   }
-
-  none
 }
 
 fn World.note_violation(edit self, take violation: Violation) {

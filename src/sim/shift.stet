@@ -1,0 +1,51 @@
+// Makes up a working shift: reports from all over the crew, with every kind of fault among them.
+import random
+import /src/history { DeviceName }
+import ./network { Conditions }
+import ./scenario { Scenario, Step }
+
+pub type Positive = Int where it >= 1
+
+pub data Shift { devices: Positive, circuits: Positive, reports: Size, conditions: Conditions }
+
+// A fault lasts for up to this many reports.
+const longest_fault = 12
+
+pub fn Shift.scenario(self, seed: Int) -> Scenario {
+  crew = List.filled_by(@devices, at => "device{at + 1}")
+  circuits = List.filled_by(@circuits, at => "circuit{at + 1}")
+
+  // The network has the same seed, so use a separate stream of numbers.
+  var rng = random.stream(seed, 1)
+  var steps: List<Step> = [:set_conditions(@conditions)]
+  var repairs = Map<Int, List<Step>>()
+  for turn in 0..@reports {
+    steps.append(repairs.swap_remove(turn) else [])
+    if rng.chance(0.4) {
+      (fault, repair) = pick_fault(edit rng, crew)
+      steps.push(fault)
+      repairs.get_or_insert(turn + rng.between(1, longest_fault), []).push(repair)
+    }
+
+    device = crew[rng.below(crew.size)]
+    circuit = circuits[rng.below(circuits.size)]
+    steps.push(:record(device, circuit, if rng.chance(0.6) { :isolated } else { :restored }))
+    steps.push(:wait(u32(rng.between(0, 10))))
+  }
+
+  Scenario { crew, circuits, steps }
+}
+
+// Returns a fault, and the step that ends it.
+fn pick_fault(edit rng: random.Rng, crew: [DeviceName]) -> (Step, Step) {
+  device = crew[rng.below(crew.size)]
+  other = crew[rng.below(crew.size)]
+  match rng.below(6) {
+    0 => (:crash(device), :restart(device))
+    1 => (:crash_during_save(device, rng.between(0, 99)), :restart(device))
+    2 => (:crash_during_save(device, 100), :restart(device))
+    3 => (:set_clock_error(device, i32(rng.between(-7200, 7200))), :set_clock_error(device, 0))
+    4 if other != device => (:set_link(device, other, false), :set_link(device, other, true))
+    else => (:set_online(device, false), :set_online(device, true))
+  }
+}
