@@ -41,19 +41,29 @@ pub fn Node.start(name: Str, peers: [DeviceName]) -> Node {
 }
 
 pub spec fn has_learned(register: Register, news: News) -> Bool {
-  (every report in news.reports { register.reports.has(report.id) }) and every id: ReportId {
+  holds_its_reports = every report in news.reports { register.reports.has(report.id) }
+  knows_what_it_knew = every id: ReportId {
     if news.known.has(id) { register.known.has(id) }
   }
+
+  holds_its_reports and knows_what_it_knew
 }
 
 pub spec fn keeps_all(earlier: Register, later: Register) -> Bool {
-  every id, report in earlier.reports {
+  keeps_reports = every id, report in earlier.reports {
     later.reports.has(id) and identical(later.reports[id], report)
   }
+
+  keeps_knowledge = every id: ReportId {
+    if earlier.known.has(id) { later.known.has(id) }
+  }
+
+  keeps_reports and keeps_knowledge
 }
 
 pub fn Node.status(self, circuit: Str) -> Status {
   claim if result is :isolated(id) { not @is_stopped and shows_isolation(@register, circuit, id) }
+  claim if not @is_stopped { result == status_of(@register, circuit) }
 
   if @is_stopped { :possibly_live(:device_down) } else { status_of(@register, circuit) }
 }
@@ -72,6 +82,20 @@ pub fn Node.record(edit self, circuit: Str, action: Action, clock: Moment) -> Re
 
   claim if succeeds { @register.reports.has(result.id) } else { @is_stopped }
   claim keeps_all(old @register, @register)
+
+  // It's the report that was asked for, under a new id, and its history is what the device held.
+  claim if succeeds {
+    result.circuit == circuit
+      and result.action == action
+      and not (old @register).known.has(result.id)
+  }
+
+  claim if succeeds {
+    every id: ReportId { result.history.has(id) == (old @register).reports.has(id) }
+  }
+
+  // A report is refused only if a save has failed.
+  claim if fails { old @is_stopped or journal.save failed _ }
 
   if @is_stopped { fail Stopped {} }
   report = @register.draft(@name, circuit, action, clock)
@@ -96,6 +120,7 @@ pub fn Node.receive(edit self, message: Message) {
     last journal.save(saved) returned _ and identical(saved, message.news)
   }
 
+  claim if fails { old @is_stopped or journal.save failed _ }
   claim before Radio.send(_, _) { journal.save never called or journal.save returned _ }
 
   if @is_stopped { fail Stopped {} }
