@@ -20,3 +20,15 @@
    or repeated.
 5. A device never confirms, sends or shows anything that a crash could make it forget.
 6. Once messages flow again, every device holds every saved report, and they all show the same.
+
+## Other rules
+- A device has "seen" the reports that it holds. One that it has only heard of isn't in the history of
+  a report that it writes, so the two are concurrent.
+- A report that wasn't confirmed may or may not be there after a restart. The electrician should
+  enter it again, and shouldn't switch a circuit on until the restoration is confirmed.
+- A device whose save fails shows every circuit as possibly live, and does nothing until it restarts.
+- A device won't start if its journal has an unreadable entry, other than a last one that's cut short.
+- Names are compared exactly, so `Oven` isn't `oven`. A script has to declare its devices and circuits.
+- Every device is trusted, and has a name of its own. One whose storage was wiped needs a new name, or
+  it would use its report numbers again.
+- In a script, crashing a device that's down or restarting one that's up does nothing.
