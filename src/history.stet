@@ -82,14 +82,7 @@ pub fn History.add_all(edit self, other: History) {
     @add_up_to(author, count)
   }
 
-  for stray in other.strays {
-    invariant every id: ReportId {
-      is_added = id.number <= other.count(id.author) or (other.strays.has(id) and not _rest.has(id))
-      @has(id) == ((old self).has(id) or is_added)
-    }
-
-    @add(stray)
-  }
+  for stray in other.strays { @add(stray) }
 }
 
 // Adds the author's reports from 1 to `last`, and folds in the strays whose gap that closes.
