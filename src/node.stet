@@ -94,8 +94,8 @@ pub fn Node.record(edit self, circuit: Str, action: Action, clock: Moment) -> Re
     every id: ReportId { result.history.has(id) == (old @register).reports.has(id) }
   }
 
-  // A report is refused only if a save has failed.
-  claim if fails { old @is_stopped or journal.save failed _ }
+  // A report is refused exactly when this save or an earlier one has failed.
+  claim fails == (old @is_stopped or journal.save failed _)
 
   if @is_stopped { fail Stopped {} }
   report = @register.draft(@name, circuit, action, clock)
@@ -120,7 +120,7 @@ pub fn Node.receive(edit self, message: Message) {
     last journal.save(saved) returned _ and identical(saved, message.news)
   }
 
-  claim if fails { old @is_stopped or journal.save failed _ }
+  claim fails == (old @is_stopped or journal.save failed _)
   claim before Radio.send(_, _) { journal.save never called or journal.save returned _ }
 
   if @is_stopped { fail Stopped {} }
