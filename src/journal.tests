@@ -16,6 +16,13 @@ test "any entries read back as they were saved" (entries: List<News>) {
   expect recover() == entries
 }
 
+test "a long journal reads back in full" {
+  var ann = Register.new()
+  entries = List.filled_by(6000, _ => News { reports: [write(edit ann, "ann", :isolated)] })
+  for entry in entries { save(entry) }
+  expect recover() == entries
+}
+
 test "a crash at any byte of a save loses only that entry, and later saves are kept" {
   entries = three_entries()
   save(entries[0])
