@@ -28,7 +28,9 @@
   enter it again, and shouldn't switch a circuit on until the restoration is confirmed.
 - A device whose save fails shows every circuit as possibly live, and does nothing until it restarts.
 - A device won't start if its journal has an unreadable entry, other than a last one that's cut short.
+- Nor will it start if it fails to remove that last one. The next restart tries again.
 - Names are compared exactly, so `Oven` isn't `oven`. A script has to declare its devices and circuits.
 - Every device is trusted, and has a name of its own. One whose storage was wiped needs a new name, or
   it would use its report numbers again.
 - In a script, crashing a device that's down or restarting one that's up does nothing.
+- `crash ann restarting` waits for a restart that has a torn save to remove, since no other writes.

@@ -12,6 +12,11 @@ expect ann oven isolated
 # This one is torn, so it's never confirmed or sent, and its number is free again.
 crash ann saving 50
 isolate ann lights
+
+# The power fails again while the restart is removing it.
+crash ann restarting 50
+restart ann
+expect ann lights device_down
 restart ann
 expect ann lights no_reports
 isolate ann lift

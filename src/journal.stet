@@ -8,6 +8,8 @@ pub port Storage {
 
   // If this fails, any first part of the bytes may have been kept, or all of them.
   append(bytes: [u8]) keeps fails WriteFailed
+
+  // If this fails, any first part of what it was to remove may still be there, or all of it.
   truncate(size: Size) keeps fails WriteFailed
 }
 

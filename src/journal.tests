@@ -44,6 +44,19 @@ test "a crash during the first save leaves an empty journal" {
   expect recover().is_empty() and Storage.contents.is_empty()
 }
 
+test "a crash while a torn entry is being removed fails the recovery, and loses nothing" {
+  entries = three_entries()
+  save(entries[0])
+  Storage.tear = 50
+  expect save(entries[1]) fails WriteFailed {}
+
+  Storage.truncate_tear = each(0, 50, 100)
+  expect recover() fails WriteFailed {}
+  expect recover() == [entries[0]]
+  save(entries[2])
+  expect recover() == [entries[0], entries[2]]
+}
+
 test "a damaged entry isn't skipped or removed" {
   for entry in three_entries() { save(entry) }
   damaged = Storage.contents.replace("restored", "rest?red")

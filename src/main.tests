@@ -22,6 +22,13 @@ test "a script's story is told" with scenarios {
   })
 }
 
+test "a power cut during a restart is told" with scenarios {
+  script = "{header}crash ann saving 50\nisolate ann oven\ncrash ann restarting 0\nrestart ann\n"
+  with_tool(() => {
+    expect run_command("run -", input: script).stdout.contains("0s  ann fails to restart\n")
+  })
+}
+
 test "an expectation that isn't met exits with 1" with scenarios {
   stderr = "panel: seed 7, at 0s: ann shows oven as POSSIBLY LIVE (no reports), "
     + "which the script doesn't expect\n"

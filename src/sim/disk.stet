@@ -7,6 +7,8 @@ pub data SimulatedDisk {
   contents: List<u8> = [],
   // If set, the next append fails, and this much of it is kept.
   tear: Percent? = none,
+  // If set, the next truncate fails, and this much of what it was to remove is gone.
+  truncate_tear: Percent? = none,
 }
 
 pub SimulatedDisk is Storage {
@@ -21,5 +23,13 @@ pub SimulatedDisk is Storage {
     @contents.extend(bytes)
   }
 
-  fn truncate(edit self, size: Size) { @contents.truncate(size) }
+  fn truncate(edit self, size: Size) {
+    if @truncate_tear.take() is some(removed) {
+      excess = max(@contents.size - size, 0)
+      @contents.truncate(@contents.size - excess * removed / 100)
+      fail WriteFailed {}
+    }
+
+    @contents.truncate(size)
+  }
 }

@@ -65,9 +65,17 @@ fn take_step(edit world: World, step: Step, say: fn(Str)) {
       world.crash_during_save(device, kept)
       say(stamped(now, "{device} will lose power {kept}% of the way through its next save"))
     }
+    :crash_during_restart(device, removed) => {
+      world.crash_during_restart(device, removed)
+      say(
+        stamped(now, "{device} will lose power {removed}% of the way through removing a torn save")
+      )
+    }
     :restart(device) => if not world.is_up(device) {
       world.restart(device)
-      say(stamped(now, "{device} restarts"))
+      say(
+        stamped(now, "{device} {if world.is_up(device) { "restarts" } else { "fails to restart" }}")
+      )
     }
     :set_clock_error(device, seconds) => {
       world.set_clock_error(device, 1s * Int(seconds))
@@ -124,6 +132,7 @@ fn describe_violation(violation: Violation) -> Text {
       "{device} shows {circuit} as {describe(shown)}, but should show {describe(expected)}"
     }
     :wrong_reports(device) => "{device} doesn't hold exactly the reports that it saved"
+    :damaged_journal(device) => "{device} can't read its own journal"
     :not_caught_up(device) => "{device} still lacks reports, though messages flow again"
   }
 }

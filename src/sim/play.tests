@@ -27,6 +27,7 @@ type Move =
   | set_link(Name, Name, Bool)
   | crash(Name)
   | crash_during_save(Name, Percent)
+  | crash_during_restart(Name, Percent)
   | restart(Name)
   | set_clock_error(Name, i32)
   | settle
@@ -40,6 +41,7 @@ fn Move.step(self) -> Step {
     :set_link(a, b, is_up) => :set_link(a.name, b.name, is_up)
     :crash(device) => :crash(device.name)
     :crash_during_save(device, kept) => :crash_during_save(device.name, kept)
+    :crash_during_restart(device, removed) => :crash_during_restart(device.name, removed)
     :restart(device) => :restart(device.name)
     :set_clock_error(device, seconds) => :set_clock_error(device.name, seconds)
     :settle => :settle

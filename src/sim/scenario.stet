@@ -16,6 +16,7 @@ pub type Step =
   | set_link(a: DeviceName, b: DeviceName, is_up: Bool)
   | crash(device: DeviceName)
   | crash_during_save(device: DeviceName, kept: Percent)
+  | crash_during_restart(device: DeviceName, removed: Percent)
   | restart(device: DeviceName)
   | set_clock_error(device: DeviceName, seconds: i32)
   | settle
@@ -89,6 +90,7 @@ fn Scenario.parse_step(self, words: [Str]) -> Step {
     ["mend", a, b] => :set_link(@device(a), @device(b), true)
     ["crash", name] => :crash(@device(name))
     ["crash", name, "saving", kept] => :crash_during_save(@device(name), percent(kept))
+    ["crash", name, "restarting", removed] => :crash_during_restart(@device(name), percent(removed))
     ["restart", name] => :restart(@device(name))
     ["clock", name, error] => :set_clock_error(@device(name), clock_error(error))
     ["settle"] => :settle

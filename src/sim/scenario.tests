@@ -24,6 +24,7 @@ test "each kind of step is read" {
   expect step("mend ann bob") == :set_link("ann", "bob", true)
   expect step("crash ann") == :crash("ann")
   expect step("crash ann saving 40") == :crash_during_save("ann", 40)
+  expect step("crash ann restarting 40") == :crash_during_restart("ann", 40)
   expect step("restart ann") == :restart("ann")
   expect step("clock ann -60") == :set_clock_error("ann", -60)
   expect step("settle") == :settle

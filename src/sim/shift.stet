@@ -23,8 +23,8 @@ pub fn Shift.scenario(self, seed: Int) -> Scenario {
     steps.append(repairs.swap_remove(turn) else [])
     if rng.chance(0.4) {
       (fault, repair) = pick_fault(edit rng, crew)
-      steps.push(fault)
-      repairs.get_or_insert(turn + rng.between(1, longest_fault), []).push(repair)
+      steps.append(fault)
+      repairs.get_or_insert(turn + rng.between(1, longest_fault), []).append(repair)
     }
 
     device = crew[rng.below(crew.size)]
@@ -36,16 +36,23 @@ pub fn Shift.scenario(self, seed: Int) -> Scenario {
   Scenario { crew, circuits, steps }
 }
 
-// Returns a fault, and the step that ends it.
-fn pick_fault(edit rng: random.Rng, crew: [DeviceName]) -> (Step, Step) {
+// Returns the steps that begin a fault, and those that end it.
+fn pick_fault(edit rng: random.Rng, crew: [DeviceName]) -> (List<Step>, List<Step>) {
   device = crew[rng.below(crew.size)]
   other = crew[rng.below(crew.size)]
-  match rng.below(6) {
-    0 => (:crash(device), :restart(device))
-    1 => (:crash_during_save(device, rng.between(0, 99)), :restart(device))
-    2 => (:crash_during_save(device, 100), :restart(device))
-    3 => (:set_clock_error(device, i32(rng.between(-7200, 7200))), :set_clock_error(device, 0))
-    4 if other != device => (:set_link(device, other, false), :set_link(device, other, true))
-    else => (:set_online(device, false), :set_online(device, true))
+  match rng.below(7) {
+    0 => ([:crash(device)], [:restart(device)])
+    1 => ([:crash_during_save(device, rng.between(0, 99))], [:restart(device)])
+    2 => ([:crash_during_save(device, 100)], [:restart(device)])
+    3 => (
+      [
+        :crash_during_save(device, rng.between(1, 99)),
+        :crash_during_restart(device, rng.between(0, 100)),
+      ],
+      [:restart(device), :restart(device)],
+    )
+    4 => ([:set_clock_error(device, i32(rng.between(-7200, 7200)))], [:set_clock_error(device, 0)])
+    5 if other != device => ([:set_link(device, other, false)], [:set_link(device, other, true)])
+    else => ([:set_online(device, false)], [:set_online(device, true)])
   }
 }

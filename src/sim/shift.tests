@@ -11,6 +11,7 @@ test "shifts break no rule, and meet every kind of fault and status" {
   }
 
   expect totals.reports > 200 and totals.crashes > totals.torn_writes > 10
+  expect totals.failed_restarts > 5
   expect totals.traffic.lost > 100
     and totals.traffic.delayed > 100
     and totals.traffic.repeated > 100

@@ -2,7 +2,7 @@
 // audited whenever it learns something or restarts.
 import bitset { BitSet }
 import /src/history { DeviceName }
-import /src/journal { Storage }
+import /src/journal { Damaged, Storage, WriteFailed }
 import /src/node { Message, Node, Radio }
 import /src/report { Action, Circuit, Report }
 import /src/status { Status }
@@ -36,6 +36,7 @@ pub data Parcel { message: Message, sender_knew: BitSet }
 pub type Violation =
   | wrong_status(device: DeviceName, circuit: Circuit, shown: Status, expected: Status)
   | wrong_reports(device: DeviceName)
+  | damaged_journal(device: DeviceName)
   | not_caught_up(device: DeviceName)
 
 // How many statuses have been audited, and how many of those were of each telling kind.
@@ -57,6 +58,7 @@ pub type World {
   pub network: Network<Parcel>,
   pub readonly crashes: Int = 0,
   pub readonly torn_writes: Int = 0,
+  pub readonly failed_restarts: Int = 0,
   pub readonly checks: Checks = Checks {},
   pub readonly audit: Audit,
   // The first rule that was broken.
@@ -106,16 +108,34 @@ pub fn World.crash_during_save(edit self, name: Str, kept: Percent) {
   @devices[name].disk.tear = kept
 }
 
-// Does nothing to a device that's up.
+// The device will lose power the next time that a restart removes a torn entry, once this much of
+// that is gone.
+pub fn World.crash_during_restart(edit self, name: Str, removed: Percent) {
+  @devices[name].disk.truncate_tear = removed
+}
+
+// Does nothing to a device that's up. If it loses power as it starts, it stays down.
 pub fn World.restart(edit self, name: Str) {
+  if @is_up(name) { return }
   peers = @crew.filter(peer => peer != name)
-  edit device = @devices[name]
-  if device.node is not none { return }
-  device.node = with Storage = edit device.disk {
-    Node.start(name, peers) catch _ { panic("a simulated disk only ever tears its last entry") }
+  node = start_from(edit @devices[name].disk, name, peers) catch e {
+    match e {
+      WriteFailed(_) => {
+        @crashes += 1
+        @failed_restarts += 1
+      }
+      Damaged(_) => @note_violation(:damaged_journal(name))
+    }
+
+    return
   }
 
+  @devices[name].node = node
   @check(name)
+}
+
+fn start_from(edit disk: SimulatedDisk, name: Str, peers: [DeviceName]) -> Node {
+  with Storage = edit disk { Node.start(name, peers) }
 }
 
 pub fn World.set_clock_error(edit self, name: Str, error: Duration) {
@@ -136,6 +156,7 @@ pub fn World.settle(edit self) {
   @network.heal()
   for name in copy @crew {
     @devices[name].disk.tear = none
+    @devices[name].disk.truncate_tear = none
     @restart(name)
   }
 
@@ -144,6 +165,7 @@ pub fn World.settle(edit self) {
   // Devices that hold every report and pass the audit all show the same.
   for name in copy @crew {
     @check(name)
+    @check_disk(name)
     if @devices[name].node?.register.reports.size != @audit.report_count() {
       @note_violation(:not_caught_up(name))
     }
@@ -204,6 +226,13 @@ fn World.check(edit self, name: Str) {
       return @note_violation(:wrong_status(name, circuit, shown, expected))
     }
   }
+}
+
+// Starts a spare node from a copy of the disk, since damage would stay hidden until the next crash.
+fn World.check_disk(edit self, name: Str) {
+  var disk = SimulatedDisk { contents: @devices[name].disk.contents }
+  spare = start_from(edit disk, name, []) catch _ { return @note_violation(:damaged_journal(name)) }
+  if not @audit.has_saved(name, spare.register.reports) { @note_violation(:wrong_reports(name)) }
 }
 
 fn World.note_violation(edit self, take violation: Violation) {

@@ -61,6 +61,22 @@ test "a device that loses power while saving a peer's report gets it again" {
   expect world.all_show(:isolated(report.id))
 }
 
+test "a device that loses power as it restarts stays down, and loses nothing" {
+  var world = three_devices()
+  world.must_record("ann", :restored)
+  world.crash_during_save("ann", 50)
+  expect world.record("ann", "oven", :restored) is none
+
+  world.crash_during_restart("ann", each(0, 50, 100))
+  world.restart("ann")
+  expect not world.is_up("ann") and world.failed_restarts == 1
+
+  world.restart("ann")
+  report = world.must_record("ann", :isolated)
+  world.settle()
+  expect world.all_show(:isolated(report.id))
+}
+
 test "devices come to agree on a network that stays bad" {
   var world = three_devices(each(0..20))
   world.network.conditions = Conditions { loss: 70, repeat: 30, delay: 20 }
@@ -79,6 +95,23 @@ test "the audit notices a saved report that's lost in a crash" {
   world.devices["ann"].disk.contents.clear()
   world.restart("ann")
   expect world.violation == :wrong_reports("ann")
+}
+
+test "the audit notices a report that isn't on the disk, though its device never crashes" {
+  var world = three_devices()
+  world.must_record("ann", :isolated)
+  world.devices["ann"].disk.contents.clear()
+  world.settle()
+  expect world.violation == :wrong_reports("ann")
+}
+
+test "the audit notices a report that was written onto a torn entry" {
+  var world = three_devices()
+  world.devices["ann"].disk.contents.extend(`{"rep`)
+  world.must_record("ann", :isolated)
+  if each(true, false) { world.crash("ann") }
+  world.settle()
+  expect world.violation == :damaged_journal("ann")
 }
 
 test "the audit notices an isolation that's shown despite a gap" {
