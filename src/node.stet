@@ -20,19 +20,24 @@ pub data Request { from: DeviceName, held: History }
 pub data Stopped {}
 
 pub type Node {
-  name: DeviceName,
-  peers: List<DeviceName>,
+  pub readonly name: DeviceName,
+  pub readonly peers: List<DeviceName>,
   pub readonly register: Register,
   // Set when a save fails. The node may have dropped a restoration, and can't tell what its journal
   // now holds, so it does nothing more. Start a new one.
   pub readonly is_stopped: Bool = false,
 }
+  claim every method { @name == old @name and @peers == old @peers }
 
 // Starts a device for the first time, or after a crash.
 pub fn Node.start(name: Str, peers: [DeviceName]) -> Node {
   claim if succeeds {
     last journal.recover returned entries
       and every news in entries { has_learned(result.register, news) }
+  }
+
+  claim if succeeds {
+    result.name == name and result.peers == peers and not result.is_stopped
   }
 
   var register = Register.new()
@@ -59,6 +64,12 @@ pub spec fn keeps_all(earlier: Register, later: Register) -> Bool {
   }
 
   keeps_reports and keeps_knowledge
+}
+
+// One message has been sent to each of these devices, and no others.
+pub spec fn has_told_each(peers: [DeviceName]) -> Bool {
+  Radio.send.calls.size == peers.size
+    and every at, call in Radio.send.calls { call.args.to == peers[at] }
 }
 
 pub fn Node.status(self, circuit: Str) -> Status {
@@ -94,6 +105,14 @@ pub fn Node.record(edit self, circuit: Str, action: Action, clock: Moment) -> Re
     every id: ReportId { result.history.has(id) == (old @register).reports.has(id) }
   }
 
+  // Each peer is told of it, and of all that the device knew of.
+  claim if succeeds { has_told_each(@peers) } else { Radio.send never called }
+  claim if succeeds {
+    every Radio.send(_, message) returned _ {
+      message.request is none and identical(message.news.known, old @register.known)
+    }
+  }
+
   // A report is refused exactly when this save or an earlier one has failed.
   claim fails == (old @is_stopped or journal.save failed _)
 
@@ -107,6 +126,18 @@ pub fn Node.record(edit self, circuit: Str, action: Action, clock: Moment) -> Re
 
 // Call this every few seconds. Nothing else is retried, so it's what makes up for lost messages.
 pub fn Node.ask_peers(self) {
+  claim fails == @is_stopped
+  claim if succeeds { has_told_each(@peers) } else { Radio.send never called }
+
+  // It asks for all but the reports that it holds, and says which ones it knows of.
+  claim before Radio.send(_, message) {
+    message.request is some(request)
+      and request.from == @name
+      and identical(request.held, @register.held)
+      and identical(message.news.known, @register.known)
+      and message.news.reports.is_empty()
+  }
+
   if @is_stopped { fail Stopped {} }
   request = Request { from: @name, held: @register.held }
   message = Message { news: News { known: @register.known }, request }
@@ -122,6 +153,23 @@ pub fn Node.receive(edit self, message: Message) {
 
   claim fails == (old @is_stopped or journal.save failed _)
   claim before Radio.send(_, _) { journal.save never called or journal.save returned _ }
+
+  // It answers once, exactly when it's asked by a peer that lacks one of its reports.
+  claim if succeeds {
+    is_owed = message.request is some(request)
+      and any id, _ in @register.reports { not request.held.has(id) }
+    Radio.send.calls.size == if is_owed { 1 } else { 0 }
+  } else {
+    Radio.send never called
+  }
+
+  // The answer goes to that peer, and has all that it lacks, however much that is.
+  claim every Radio.send(to, answer) returned _ {
+    message.request is some(request)
+      and to == request.from
+      and answer.news.catches_up(request.held, @register)
+      and answer.request is none
+  }
 
   if @is_stopped { fail Stopped {} }
   if not @register.covers(message.news) { @learn(message.news) }

@@ -37,6 +37,20 @@ test "a request is answered only if its sender lacks something" {
   expect Radio.heard == [("cy", Message { news: answer })]
 }
 
+test "each peer is asked for all but what's held, and is told of what's only known" {
+  var ann = start_ann(), bob = Register.new()
+  _ = ann.record("oven", :isolated, now)
+  held = copy ann.register.held
+  write(edit bob, "bob", :restored)
+  ann.receive(Message { news: News { known: bob.known } })
+  Radio.heard.clear()
+
+  ann.ask_peers()
+  request = Request { from: "ann", held }
+  message = Message { news: News { known: ann.register.known }, request }
+  expect Radio.heard == [("bob", message), ("cy", message)] and message.news.known != held
+}
+
 test "a repeated message is saved once" {
   var ann = start_ann(), bob = Register.new()
   message = Message { news: News { reports: [write(edit bob, "bob", :isolated)] } }

@@ -50,18 +50,24 @@ pub fn Register.draft(self, author: Str, circuit: Str, action: Action, clock: Mo
   Report { id: @known.next_id(author), circuit, action, history: @held, clock }
 }
 
-// Returns what a peer that holds these reports needs in order to catch up with this register.
-pub fn Register.news_for(self, peer_holds: History) -> News {
-  claim identical(result.known, @known)
-  claim every report in result.reports {
+// The news has all that the register knows of, and just those of its reports that the peer lacks.
+pub spec fn News.catches_up(self, peer_holds: History, register: Register) -> Bool {
+  has_no_others = every report in @reports {
     not peer_holds.has(report.id)
-      and @reports.has(report.id)
-      and identical(@reports[report.id], report)
+      and register.reports.has(report.id)
+      and identical(register.reports[report.id], report)
   }
 
-  claim every id, _ in @reports {
-    peer_holds.has(id) or any report in result.reports { report.id == id }
+  has_all_lacked = every id, _ in register.reports {
+    peer_holds.has(id) or any report in @reports { report.id == id }
   }
+
+  identical(@known, register.known) and has_no_others and has_all_lacked
+}
+
+// Returns what a peer that holds these reports needs in order to catch up with this register.
+pub fn Register.news_for(self, peer_holds: History) -> News {
+  claim result.catches_up(peer_holds, self)
 
   var reports = List<Report>()
   for id, report in @reports {

@@ -51,6 +51,15 @@ test "a report that only one disk holds survives a crash of the whole crew" {
   expect world.all_show(:isolated(report.id))
 }
 
+test "a device that has missed over a thousand reports catches up from one request" {
+  var world = World.new(["ann", "bob"], [], 1)
+  world.network.set_online("bob", false)
+  for _ in 0..1200 { world.must_record("ann", :restored) }
+  report = world.must_record("ann", :isolated)
+  world.settle()
+  expect world.all_show(:isolated(report.id))
+}
+
 test "a device that loses power while saving a peer's report gets it again" {
   var world = three_devices()
   world.crash_during_save("bob", each(0, 50, 100))
