@@ -32,17 +32,38 @@ pub type Node {
 // Starts a device for the first time, or after a crash.
 pub fn Node.start(name: Str, peers: [DeviceName]) -> Node {
   claim if succeeds {
-    last journal.recover returned entries
-      and every news in entries { has_learned(result.register, news) }
+    last journal.recover returned entries and is_replay_of(result.register, entries)
   }
 
+  claim fails == journal.recover failed _
   claim if succeeds {
     result.name == name and result.peers == peers and not result.is_stopped
   }
 
+  Node { name, peers, register: replay(journal.recover()) }
+}
+
+fn replay(entries: [News]) -> Register {
+  claim is_replay_of(result, entries)
+
   var register = Register.new()
-  for news in journal.recover() { register.merge(news) }
-  Node { name, peers, register }
+  for news in entries { register.merge(news) }
+  register
+}
+
+// The register has all that's in these entries, with each report unchanged, and nothing else.
+pub spec fn is_replay_of(register: Register, entries: [News]) -> Bool {
+  holds_no_others = every _, report in register.reports {
+    any news in entries {
+      any saved in news.reports { identical(saved, report) }
+    }
+  }
+
+  knows_just_those = every id: ReportId {
+    register.known.has(id) == any news in entries { news.reveals(id) }
+  }
+
+  (every news in entries { has_learned(register, news) }) and holds_no_others and knows_just_those
 }
 
 pub spec fn has_learned(register: Register, news: News) -> Bool {
@@ -64,6 +85,19 @@ pub spec fn keeps_all(earlier: Register, later: Register) -> Bool {
   }
 
   keeps_reports and keeps_knowledge
+}
+
+// Whatever the later register has that the earlier one didn't came from this news, unchanged.
+pub spec fn gains_only(earlier: Register, later: Register, news: News) -> Bool {
+  holds_no_others = every id, report in later.reports {
+    earlier.reports.has(id) or any enclosed in news.reports { identical(enclosed, report) }
+  }
+
+  knows_no_others = every id: ReportId {
+    if later.known.has(id) { earlier.known.has(id) or news.reveals(id) }
+  }
+
+  holds_no_others and knows_no_others
 }
 
 // One message has been sent to each of these devices, and no others.
@@ -94,10 +128,18 @@ pub fn Node.record(edit self, circuit: Str, action: Action, clock: Moment) -> Re
   claim if succeeds { @register.reports.has(result.id) } else { @is_stopped }
   claim keeps_all(old @register, @register)
 
+  claim if succeeds {
+    last journal.save(saved) returned _ and gains_only(old @register, @register, saved)
+  } else {
+    identical(@register, old @register)
+  }
+
   // It's the report that was asked for, under a new id, and its history is what the device held.
   claim if succeeds {
     result.circuit == circuit
       and result.action == action
+      and result.clock == clock
+      and result.id.author == @name
       and not (old @register).known.has(result.id)
   }
 
@@ -147,6 +189,7 @@ pub fn Node.ask_peers(self) {
 pub fn Node.receive(edit self, message: Message) {
   claim if succeeds { has_learned(@register, message.news) } else { @is_stopped }
   claim keeps_all(old @register, @register)
+  claim gains_only(old @register, @register, message.news)
   claim if not identical(@register, old @register) {
     last journal.save(saved) returned _ and identical(saved, message.news)
   }

@@ -26,6 +26,16 @@ test "a report goes to every peer, and is still there after a restart" {
   expect ann.record("oven", :restored, now).id.number == 2
 }
 
+test "a restart brings back the same register, with each history and clock time" {
+  var ann = start_ann(), bob = Register.new()
+  write(edit bob, "bob", :isolated)
+  early = write(edit bob, "bob", :restored, clock: now + 1h)
+  ann.receive(Message { news: News { reports: [early] } })
+  _ = ann.record("oven", :isolated, now + 1us)
+  _ = ann.record("lights", :restored, now - 1h)
+  expect start_ann().register == ann.register
+}
+
 test "a request is answered only if its sender lacks something" {
   var ann = start_ann()
   report = ann.record("oven", :isolated, now)

@@ -40,6 +40,7 @@ pub fn Register.new() -> Register {
 // Returns the report that this register's device would write next. It isn't held until it's merged.
 pub fn Register.draft(self, author: Str, circuit: Str, action: Action, clock: Moment) -> Report {
   claim result.id.author == author and result.circuit == circuit and result.action == action
+  claim result.clock == clock
 
   // It can't be mistaken for a report that's already known.
   claim not @known.has(result.id)
