@@ -1,13 +1,21 @@
 // Keeps its own account of what each device has been told, and checks the devices against it. It's
-// a second, plain version of the spec's rules, so it must never call the nodes' code or read a
-// History.
+// a second, plain version of the spec's rules, so it must never call the nodes' code. It only reads
+// a History to compare it with its own account.
 import bitset { BitSet }
-import /src/history { DeviceName, ReportId }
+import /src/history { DeviceName, History, ReportId }
 import /src/report { Action, Circuit, Report }
 import /src/status { Status }
 
 // A report as it was really made. The sets in this module hold positions in the list of all facts.
-type Fact { id: ReportId, circuit: Circuit, action: Action, had_seen: BitSet }
+type Fact {
+  id: ReportId,
+  circuit: Circuit,
+  action: Action,
+  clock: Moment,
+  had_seen: BitSet,
+  // A history that was found to match `had_seen`. That's slow, so others are compared with this.
+  checked_history: History? = none,
+}
 
 type Account { written: Int = 0, held: BitSet = BitSet.new(), known: BitSet = BitSet.new() }
 
@@ -27,12 +35,12 @@ pub fn Audit.report_count(self) -> Size { @facts.size }
 pub fn Audit.known_to(self, name: Str) -> BitSet { @accounts[name].known }
 
 // Notes that a device's own report has reached its disk.
-pub fn Audit.note_report(edit self, name: Str, circuit: Str, action: Action) {
+pub fn Audit.note_report(edit self, name: Str, circuit: Str, action: Action, clock: Moment) {
   position = @facts.size
   edit account = @accounts[name]
   account.written += 1
   id = ReportId { author: name, number: account.written }
-  @facts.push(Fact { id, circuit, action, had_seen: account.held })
+  @facts.push(Fact { id, circuit, action, clock, had_seen: account.held })
   @positions[id] = position
   @by_circuit.get_or_insert(circuit, []).push(position)
   account.held.add(position)
@@ -82,5 +90,26 @@ pub fn Audit.has_saved(self, name: Str, reports: Map<ReportId, Report>) -> Bool 
     reports.get(fact.id) is some(report)
       and report.circuit == fact.circuit
       and report.action == fact.action
+      and report.clock == fact.clock
   })
+}
+
+// Returns whether each report's history is just what its author had seen.
+pub fn Audit.has_right_histories(edit self, reports: Map<ReportId, Report>) -> Bool {
+  for id, report in reports {
+    position = @positions.get(id) else return false
+    fact = @facts[position]
+    if fact.checked_history is some(checked) {
+      if report.history != checked { return false }
+      continue
+    }
+
+    for at, other in @facts {
+      if report.history.has(other.id) != fact.had_seen.has(at) { return false }
+    }
+
+    @facts[position].checked_history = report.history
+  }
+
+  true
 }

@@ -93,7 +93,7 @@ pub fn World.record(edit self, name: Str, circuit: Str, action: Action) -> Repor
     node.record(circuit, action, clock) catch _ { none }
   }
 
-  if report is not none or is_kept_anyway { @audit.note_report(name, circuit, action) }
+  if report is not none or is_kept_anyway { @audit.note_report(name, circuit, action, clock) }
   @finish_call(name, outbox)
   @check(name)
   report
@@ -130,6 +130,7 @@ pub fn World.restart(edit self, name: Str) {
     return
   }
 
+  @check_histories(name, node)
   @devices[name].node = node
   @check(name)
 }
@@ -233,6 +234,14 @@ fn World.check_disk(edit self, name: Str) {
   var disk = SimulatedDisk { contents: @devices[name].disk.contents }
   spare = start_from(edit disk, name, []) catch _ { return @note_violation(:damaged_journal(name)) }
   if not @audit.has_saved(name, spare.register.reports) { @note_violation(:wrong_reports(name)) }
+  @check_histories(name, spare)
+}
+
+// This is too slow for every change, and a running node is proved never to change a held report.
+fn World.check_histories(edit self, name: Str, started: Node) {
+  if not @audit.has_right_histories(started.register.reports) {
+    @note_violation(:wrong_reports(name))
+  }
 }
 
 fn World.note_violation(edit self, take violation: Violation) {

@@ -106,6 +106,27 @@ test "the audit notices a saved report that's lost in a crash" {
   expect world.violation == :wrong_reports("ann")
 }
 
+test "the audit notices a report that's changed on a disk, even if the same is still shown" {
+  var world = three_devices()
+  world.must_record("ann", :restored)
+  _ = world.record("ann", "lights", :isolated)
+
+  // The audit may have met these histories before, or not.
+  if each(true, false) { world.settle() }
+  if each(true, false) { world.crash("ann") }
+
+  (from, to) = each(
+    (`"history":{"counts":{"ann":1}`, `"history":{"counts":{}`),
+    (`"history":{"counts":{"ann":1}`, `"history":{"counts":{"ann":2}`),
+    ("T08:00", "T09:00"),
+  )
+
+  edit disk = world.devices["ann"].disk
+  disk.contents = disk.contents.replace(from, to)
+  world.settle()
+  expect world.violation == :wrong_reports("ann")
+}
+
 test "the audit notices a report that isn't on the disk, though its device never crashes" {
   var world = three_devices()
   world.must_record("ann", :isolated)
