@@ -1,0 +1,287 @@
+// A real node with its disk, and the proof that no power cut makes it forget anything. It restarts
+// straight after a crash, since a device that stays down is just one that nothing reaches.
+import /src/history { DeviceName, ReportId }
+import /src/journal { Storage, holds, is_whole }
+import /src/node { Message, Node, Radio, gains_only, has_learned, keeps_all }
+import /src/register { News, Register }
+import /src/report { Action, Report }
+import ./disk { Disk, has_new_entry }
+import ./evidence {
+  adds_only, fits, forgets_nothing, has_unique_ids, holds_report, includes, is_saved_as,
+}
+
+// The power fails after this many bytes of a save, and then during each of these restarts.
+pub data PowerCut { during_save: Size, during_restarts: List<Size> = [] }
+
+pub data Packet { to: DeviceName, message: Message }
+
+type Outbox { packets: List<Packet> = [] }
+
+Outbox is Radio {
+  fn send(edit self, to: Str, message: Message) { @packets.push(Packet { to, message }) }
+}
+
+pub type Device { pub readonly node: Node, disk: Disk, entries: ProofOnly<List<News>> }
+  // What the node has in memory is exactly what's on its disk.
+  claim not @node.is_stopped
+  claim holds(@disk.contents, @entries) and is_whole(@disk.contents)
+  claim is_saved_as(@node.register, @entries)
+
+  // It can always start again, and has lost nothing when it does.
+  claim every method {
+    succeeds and forgets_nothing(old @node.register, @node.register)
+  }
+  claim every method {
+    @node.name == old @node.name and @node.peers == old @node.peers
+  }
+
+pub fn Device.new(name: Str, peers: [DeviceName]) -> Device {
+  claim succeeds and result.node.name == name and result.node.peers == peers
+  claim succeeds
+    and result.node.register.reports.is_empty()
+    and every id: ReportId { not result.node.register.known.has(id) }
+
+  var disk = Disk {}
+  node = start(edit disk, name, peers, [], proof_only([]))
+  Device { node, disk, entries: proof_only([]) }
+}
+
+// Crashes and restarts. It gains nothing by that, either.
+pub fn Device.restart(edit self) {
+  claim forgets_nothing(@node.register, old @node.register)
+
+  proof evidence.saved_ids_are_unique(@node.register, @entries, News {})
+  started = start(edit @disk, @node.name, @node.peers, [], @entries)
+  proof evidence.same_entries_give_the_same(@node.register, started.register, @entries)
+  @node = started
+}
+
+// Returns the report if it's confirmed, and all that the node sent, even if it then lost power.
+pub fn Device.record(
+  edit self,
+  circuit: Str,
+  action: Action,
+  clock: Moment,
+  cut: PowerCut?,
+) -> (Report?, List<Packet>) {
+  spec before = old @node.register
+
+  // A crash can't make it use an id again.
+  claim every id, _ in @node.register.reports {
+    before.reports.has(id) or (id.author == @node.name and not before.known.has(id))
+  }
+
+  claim every id: ReportId {
+    if @node.register.known.has(id) { before.known.has(id) or @node.register.reports.has(id) }
+  }
+
+  // Whatever it confirms or sends is on its disk.
+  claim succeeds and (result.0 is none) == (cut is not none)
+  claim succeeds and if result.0 is some(report) { holds_report(@node.register, report) }
+  claim succeeds and every packet in result.1 { includes(@node.register, packet.message.news) }
+
+  spec was = @disk.contents
+  @disk.cut_after = cut?.during_save
+  (news, confirmed, sent) = call_record(edit @node, edit @disk, circuit, action, clock, @entries)
+  @entries = carry_on(
+    edit @node,
+    edit @disk,
+    cut,
+    proof_only(Attempt { register: before, contents: was, entries: @entries, news }),
+  )
+  (confirmed, sent)
+}
+
+// Returns all that the node sent, even if it then lost power.
+pub fn Device.receive(edit self, message: Message, cut: PowerCut?) -> List<Packet> {
+  spec before = old @node.register
+  proved require fits(message.news, @node.register)
+  claim adds_only(before, @node.register, message.news)
+  claim if cut is none { includes(@node.register, message.news) }
+
+  // Whatever it sends is on its disk.
+  claim succeeds and every packet in result { includes(@node.register, packet.message.news) }
+
+  spec was = @disk.contents
+  @disk.cut_after = cut?.during_save
+  sent = call_receive(edit @node, edit @disk, message, @entries)
+  @entries = carry_on(
+    edit @node,
+    edit @disk,
+    cut,
+    proof_only(Attempt { register: before, contents: was, entries: @entries, news: message.news }),
+  )
+  sent
+}
+
+// What a device had before a call, and the news that the call may have tried to save.
+spec data Attempt { register: Register, contents: List<u8>, entries: List<News>, news: News }
+
+// The disk has one more entry or none, and unless the node has stopped, it has learned just that.
+spec fn Attempt.led_to(self, node: Node, disk: Disk) -> Bool {
+  if has_new_entry(@contents, disk.contents) {
+    holds(disk.contents, @entries + [@news])
+      and (node.is_stopped
+        or (keeps_all(@register, node.register)
+          and has_learned(node.register, @news)
+          and gains_only(@register, node.register, @news)))
+  } else {
+    holds(disk.contents, @entries)
+      and (node.is_stopped
+        or (is_whole(disk.contents)
+          and identical(node.register, @register)
+          and has_learned(@register, @news)))
+  }
+}
+
+// Also returns the news that the node set out to save.
+fn call_record(
+  edit node: Node,
+  edit disk: Disk,
+  circuit: Str,
+  action: Action,
+  clock: Moment,
+  entries: ProofOnly<List<News>>,
+) -> (News, Report?, List<Packet>) {
+  spec before = old node.register
+  proved require holds(disk.contents, entries) and is_whole(disk.contents) and not node.is_stopped
+  claim node.name == old node.name and node.peers == old node.peers
+  claim node.is_stopped == (old disk.cut_after is not none)
+    and node.is_stopped == (result.1 is none)
+  claim Attempt { register: before, contents: old disk.contents, entries, news: result.0 }.led_to(
+    node, disk,
+  )
+  claim result.0.reports.size == 1 and every report in result.0.reports {
+    report.id.author == node.name
+      and not before.known.has(report.id)
+      and (result.1 is none or identical(result.1, some(report)))
+  }
+
+  claim every id: ReportId {
+    if result.0.reveals(id) { before.known.has(id) or id == result.0.reports[0].id }
+  }
+
+  claim every packet in result.2 {
+    not node.is_stopped and identical(packet.message.news, result.0)
+  }
+
+  draft = node.register.draft(node.name, circuit, action, clock)
+  news = News { reports: [draft], known: node.register.known }
+  var outbox = Outbox {}
+  confirmed: Report? = with Storage = edit disk, Radio = edit outbox {
+    node.record(circuit, action, clock) catch _ { none }
+  }
+
+  (news, confirmed, outbox.packets)
+}
+
+fn call_receive(
+  edit node: Node,
+  edit disk: Disk,
+  message: Message,
+  entries: ProofOnly<List<News>>,
+) -> List<Packet> {
+  proved require holds(disk.contents, entries) and is_whole(disk.contents) and not node.is_stopped
+  claim node.name == old node.name and node.peers == old node.peers
+  claim if node.is_stopped { old disk.cut_after is not none }
+  claim Attempt {
+    register: old node.register,
+    contents: old disk.contents,
+    entries,
+    news: message.news,
+  }.led_to(node, disk)
+
+  claim every packet in result {
+    not node.is_stopped and includes(node.register, packet.message.news)
+  }
+
+  var outbox = Outbox {}
+  with Storage = edit disk, Radio = edit outbox {
+    node.receive(message) catch _ {}  // The node has stopped, which `carry_on` handles.
+  }
+
+  outbox.packets
+}
+
+// Restarts the node if it has stopped, and returns the entries that are on the disk now.
+fn carry_on(
+  edit node: Node,
+  edit disk: Disk,
+  cut: PowerCut?,
+  attempt: ProofOnly<Attempt>,
+) -> ProofOnly<List<News>> {
+  spec before = attempt.register
+  proved require is_saved_as(before, attempt.entries) and fits(attempt.news, before)
+  proved require attempt.led_to(node, disk)
+  claim succeeds and holds(disk.contents, result) and is_saved_as(node.register, result)
+  claim is_whole(disk.contents) and not node.is_stopped
+  claim node.name == old node.name and node.peers == old node.peers
+  claim forgets_nothing(before, node.register) and adds_only(before, node.register, attempt.news)
+  claim if not old node.is_stopped {
+    identical(node, old node) and includes(node.register, attempt.news)
+  }
+
+  spec is_written = has_new_entry(attempt.contents, disk.contents)
+  entries: ProofOnly<List<News>> =
+    proof_only(if is_written { attempt.entries + [attempt.news] } else { attempt.entries })
+  proof evidence.saved_ids_are_unique(before, attempt.entries, attempt.news)
+  if node.is_stopped {
+    node = start(edit disk, node.name, node.peers, cut?.during_restarts else [], entries)
+  } else {
+    proof evidence.learning_is_saved(before, node.register, attempt.entries, attempt.news)
+  }
+
+  proof if is_written {
+    evidence.one_more_entry(before, node.register, attempt.entries, attempt.news)
+  } else {
+    evidence.same_entries_give_the_same(before, node.register, attempt.entries)
+  }
+
+  entries
+}
+
+// Starts a node once for each power cut, and then once more with the power on.
+fn start(
+  edit disk: Disk,
+  name: Str,
+  peers: [DeviceName],
+  cuts: [Size],
+  entries: ProofOnly<List<News>>,
+) -> Node {
+  proved require holds(disk.contents, entries) and has_unique_ids(entries)
+  claim succeeds and result.name == name and result.peers == peers and not result.is_stopped
+  claim holds(disk.contents, entries) and is_whole(disk.contents)
+  claim if succeeds { is_saved_as(result.register, entries) }
+
+  for count in cuts {
+    invariant holds(disk.contents, entries)
+
+    disk.cut_after = count
+    started = start_once(edit disk, name, peers, entries) catch _ { continue }
+    return started
+  }
+
+  disk.cut_after = none
+  start_once(edit disk, name, peers, entries)
+}
+
+fn start_once(
+  edit disk: Disk,
+  name: Str,
+  peers: [DeviceName],
+  entries: ProofOnly<List<News>>,
+) -> Node {
+  proved require holds(disk.contents, entries) and has_unique_ids(entries)
+  claim holds(disk.contents, entries)
+  claim if succeeds {
+    result.name == name and result.peers == peers and not result.is_stopped
+  } else {
+    old disk.cut_after is not none
+  }
+
+  claim if succeeds {
+    is_whole(disk.contents) and is_saved_as(result.register, entries)
+  }
+
+  with Storage = edit disk { Node.start(name, peers) }
+}
