@@ -114,6 +114,14 @@ pub fn Device.receive(edit self, message: Message, cut: PowerCut?) -> List<Packe
   sent
 }
 
+pub fn Device.ask_peers(self) -> List<Packet> {
+  claim succeeds and every packet in result { includes(@node.register, packet.message.news) }
+
+  var outbox = Outbox {}
+  with Radio = edit outbox { @node.ask_peers() }
+  outbox.packets
+}
+
 // What a device had before a call, and the news that the call may have tried to save.
 spec data Attempt { register: Register, contents: List<u8>, entries: List<News>, news: News }
 

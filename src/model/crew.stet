@@ -1,0 +1,181 @@
+// Any number of real nodes, and the proof that no id ever stands for two reports. The methods may
+// be called in any order, so this covers every way to lose, delay or repeat messages and to crash.
+import /src/agreement { are_consistent }
+import /src/history { DeviceName, ReportId }
+import /src/register { News, Register }
+import /src/report { Action, Report }
+import ./device { Device, Packet, PowerCut }
+import ./evidence { adds_only, fits, forgets_nothing, holds_report, includes, is_same }
+
+type Devices = Map<DeviceName, Device>
+
+pub type Crew {
+  pub readonly devices: Devices,
+  // Every packet that has been sent. Each may be delivered at any time, again and again, or never.
+  pub readonly packets: List<Packet> = [],
+}
+  claim every name, device in @devices { device.node.name == name }
+
+  // Each report that's held, sent or known of is on its author's disk, just as it is everywhere
+  // else.
+  claim every _, device in @devices { is_genuine(device.node.register, @devices) }
+  claim every packet in @packets { is_genuine_news(packet.message.news, @devices) }
+
+  // Nothing fails, and no device ever loses or changes a report.
+  claim every method { succeeds and none_forgets(old @devices, @devices) }
+
+pub spec fn is_saved(id: ReportId, devices: Devices) -> Bool {
+  devices.has(id.author) and devices[id.author].node.register.reports.has(id)
+}
+
+pub spec fn is_original(report: Report, devices: Devices) -> Bool {
+  devices.has(report.id.author) and holds_report(devices[report.id.author].node.register, report)
+}
+
+pub spec fn is_genuine(register: Register, devices: Devices) -> Bool {
+  (every _, report in register.reports { is_original(report, devices) }) and every id: ReportId {
+    if register.known.has(id) { is_saved(id, devices) }
+  }
+}
+
+pub spec fn is_genuine_news(news: News, devices: Devices) -> Bool {
+  (every report in news.reports { is_original(report, devices) }) and every id: ReportId {
+    if news.reveals(id) { is_saved(id, devices) }
+  }
+}
+
+pub spec fn none_forgets(earlier: Devices, later: Devices) -> Bool {
+  (every name, device in earlier {
+    later.has(name) and forgets_nothing(device.node.register, later[name].node.register)
+  }) and every name, _ in later { earlier.has(name) }
+}
+
+pub fn Crew.new(names: [DeviceName]) -> Crew {
+  claim succeeds and every name in names { result.devices.has(name) }
+
+  var devices = Devices()
+  for at, name in names {
+    invariant every added in names[..at] { devices.has(added) }
+    invariant every added, device in devices {
+      device.node.name == added
+        and device.node.register.reports.is_empty()
+        and every id: ReportId { not device.node.register.known.has(id) }
+    }
+
+    devices[name] = Device.new(name, names.filter(peer => peer != name))
+  }
+
+  Crew { devices }
+}
+
+// Returns the report if it's confirmed.
+pub fn Crew.record(
+  edit self,
+  name: Str,
+  circuit: Str,
+  action: Action,
+  clock: Moment,
+  cut: PowerCut?,
+) -> Report? {
+  require @devices.has(name)
+  claim succeeds and (result is none) == (cut is not none)
+  claim succeeds
+    and if result is some(report) { holds_report(@devices[name].node.register, report) }
+
+  var device = copy @devices[name]
+  (confirmed, sent) = device.record(circuit, action, clock, cut)
+  @update(device, sent)
+  confirmed
+}
+
+pub fn Crew.restart(edit self, name: Str) {
+  require @devices.has(name)
+
+  var device = copy @devices[name]
+  device.restart()
+  @update(device, [])
+}
+
+pub fn Crew.ask_peers(edit self, name: Str) {
+  require @devices.has(name)
+
+  device = copy @devices[name]
+  @update(device, device.ask_peers())
+}
+
+pub fn Crew.deliver(edit self, at: Size, cut: PowerCut?) {
+  require at < @packets.size
+
+  packet = @packets[at]
+  var device = copy @devices.get(packet.to) else return
+  proof genuine_news_fits(packet.message.news, device.node.register, @devices)
+  sent = device.receive(packet.message, cut)
+  @update(device, sent)
+}
+
+// Puts back a device that has taken a step, and adds what it sent.
+fn Crew.update(edit self, device: Device, sent: [Packet]) {
+  spec name = device.node.name
+  spec register = device.node.register
+  proved require @devices.has(name) and forgets_nothing(@devices[name].node.register, register)
+  proved require every id, report in register.reports {
+    id.author == name or is_original(report, @devices)
+  }
+
+  proved require every id: ReportId {
+    if register.known.has(id) {
+      is_saved(id, @devices) or (id.author == name and register.reports.has(id))
+    }
+  }
+
+  proved require every packet in sent { includes(register, packet.message.news) }
+  claim @devices.has(name) and identical(@devices[name], device)
+  claim identical(@packets, old @packets + sent)
+
+  spec earlier = @devices
+  @devices[device.node.name] = device
+  spec later = @devices
+  prove none_forgets(earlier, later)
+  prove is_genuine(register, later)
+  prove every packet in @packets { is_genuine_news(packet.message.news, later) } by {
+    news_stays_genuine(packet.message.news, earlier, later)
+  }
+
+  prove every packet in sent { is_genuine_news(packet.message.news, later) } by {
+    included_news_is_genuine(packet.message.news, register, later)
+  }
+
+  @packets.extend(sent)
+}
+
+proof fn news_stays_genuine(news: News, earlier: Devices, later: Devices) {
+  require is_genuine_news(news, earlier), none_forgets(earlier, later)
+
+  claim is_genuine_news(news, later)
+}
+
+proof fn included_news_is_genuine(news: News, register: Register, devices: Devices) {
+  require is_genuine(register, devices), includes(register, news)
+
+  claim is_genuine_news(news, devices)
+}
+
+proof fn genuine_news_fits(news: News, register: Register, devices: Devices) {
+  require is_genuine_news(news, devices), is_genuine(register, devices)
+
+  claim fits(news, register)
+}
+
+// This is what the proof of agreement needs of two registers.
+pub proof fn ids_are_unique(crew: Crew, a: Str, b: Str) {
+  require crew.devices.has(a), crew.devices.has(b)
+
+  claim are_consistent(crew.devices[a].node.register, crew.devices[b].node.register)
+
+  one = crew.devices[a].node.register
+  other = crew.devices[b].node.register
+  prove is_genuine(one, crew.devices) and is_genuine(other, crew.devices)
+  prove every id, report in one.reports {
+    if other.reports.has(id) { is_same(report, other.reports[id]) }
+  }
+}
