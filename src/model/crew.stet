@@ -4,10 +4,10 @@ import /src/agreement { are_consistent }
 import /src/history { DeviceName, ReportId }
 import /src/register { News, Register }
 import /src/report { Action, Report }
-import ./device { Device, Packet, PowerCut }
+import ./device { Device, Packet, PowerCut, is_answered, is_request_from }
 import ./evidence { adds_only, fits, forgets_nothing, holds_report, includes, is_same }
 
-type Devices = Map<DeviceName, Device>
+pub type Devices = Map<DeviceName, Device>
 
 pub type Crew {
   pub readonly devices: Devices,
@@ -15,6 +15,9 @@ pub type Crew {
   pub readonly packets: List<Packet> = [],
 }
   claim every name, device in @devices { device.node.name == name }
+  claim every name, device in @devices {
+    every other, _ in @devices { other == name or device.node.peers.has(other) }
+  }
 
   // Each report that's held, sent or known of is on its author's disk, just as it is everywhere
   // else.
@@ -50,6 +53,11 @@ pub spec fn none_forgets(earlier: Devices, later: Devices) -> Bool {
   }) and every name, _ in later { earlier.has(name) }
 }
 
+// No report has been written in between.
+pub spec fn has_same_reports(earlier: Devices, later: Devices) -> Bool {
+  every id: ReportId { is_saved(id, earlier) == is_saved(id, later) }
+}
+
 pub fn Crew.new(names: [DeviceName]) -> Crew {
   claim succeeds and every name in names { result.devices.has(name) }
 
@@ -58,6 +66,8 @@ pub fn Crew.new(names: [DeviceName]) -> Crew {
     invariant every added in names[..at] { devices.has(added) }
     invariant every added, device in devices {
       device.node.name == added
+        and names.has(added)
+        and (every other in names { other == added or device.node.peers.has(other) })
         and device.node.register.reports.is_empty()
         and every id: ReportId { not device.node.register.known.has(id) }
     }
@@ -99,12 +109,26 @@ pub fn Crew.restart(edit self, name: Str) {
 pub fn Crew.ask_peers(edit self, name: Str) {
   require @devices.has(name)
 
+  claim has_same_reports(old @devices, @devices) and identical(@devices[name], old @devices[name])
+  claim @packets.size == old @packets.size + @devices[name].node.peers.size
+  claim every at, peer in @devices[name].node.peers {
+    packet = @packets[old @packets.size + at]
+    packet.to == peer and is_request_from(packet.message, @devices[name].node)
+  }
+
   device = copy @devices[name]
   @update(device, device.ask_peers())
 }
 
 pub fn Crew.deliver(edit self, at: Size, cut: PowerCut?) {
   require at < @packets.size
+  spec delivered = old @packets[at]
+  claim has_same_reports(old @devices, @devices) and @packets.size >= old @packets.size
+  claim if cut is none and @devices.has(delivered.to) {
+    register = @devices[delivered.to].node.register
+    includes(register, delivered.message.news)
+      and is_answered(delivered.message, register, @packets[old @packets.size..])
+  }
 
   packet = @packets[at]
   var device = copy @devices.get(packet.to) else return
@@ -128,8 +152,10 @@ fn Crew.update(edit self, device: Device, sent: [Packet]) {
     }
   }
 
+  proved require device.node.peers == @devices[name].node.peers
   proved require every packet in sent { includes(register, packet.message.news) }
   claim @devices.has(name) and identical(@devices[name], device)
+  claim every other, kept in old @devices { other == name or identical(@devices[other], kept) }
   claim identical(@packets, old @packets + sent)
 
   spec earlier = @devices

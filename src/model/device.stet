@@ -102,6 +102,8 @@ pub fn Device.receive(edit self, message: Message, cut: PowerCut?) -> List<Packe
   // Whatever it sends is on its disk.
   claim succeeds and every packet in result { includes(@node.register, packet.message.news) }
 
+  claim succeeds and if cut is none { is_answered(message, @node.register, result) }
+
   spec was = @disk.contents
   @disk.cut_after = cut?.during_save
   sent = call_receive(edit @node, edit @disk, message, @entries)
@@ -116,10 +118,31 @@ pub fn Device.receive(edit self, message: Message, cut: PowerCut?) -> List<Packe
 
 pub fn Device.ask_peers(self) -> List<Packet> {
   claim succeeds and every packet in result { includes(@node.register, packet.message.news) }
+  claim succeeds and result.size == @node.peers.size and every at, packet in result {
+    packet.to == @node.peers[at] and is_request_from(packet.message, @node)
+  }
 
   var outbox = Outbox {}
   with Radio = edit outbox { @node.ask_peers() }
   outbox.packets
+}
+
+pub spec fn is_request_from(message: Message, node: Node) -> Bool {
+  message.request is some(request)
+    and request.from == node.name
+    and identical(request.held, node.register.held)
+}
+
+// If the message is a request, its sender either lacks nothing or is sent all that it lacks.
+pub spec fn is_answered(message: Message, register: Register, sent: [Packet]) -> Bool {
+  request = message.request else return true
+  if sent.is_empty() {
+    return every id, _ in register.reports { request.held.has(id) }
+  }
+
+  sent.size == 1
+    and sent[0].to == request.from
+    and sent[0].message.news.catches_up(request.held, register)
 }
 
 // What a device had before a call, and the news that the call may have tried to save.
@@ -202,6 +225,8 @@ fn call_receive(
   claim every packet in result {
     not node.is_stopped and includes(node.register, packet.message.news)
   }
+
+  claim if not node.is_stopped { is_answered(message, node.register, result) }
 
   var outbox = Outbox {}
   with Storage = edit disk, Radio = edit outbox {
