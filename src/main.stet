@@ -2,6 +2,8 @@
 import cli
 import io
 import system
+import ./journal
+import ./node
 import ./sim/disk { Percent }
 import ./sim/network { Conditions }
 import ./sim/play { Failed, play }
@@ -31,6 +33,11 @@ data RandomOptions {
 } where seed.checked_add(runs - 1) is not none, "the last run's seed would be too large"
 
 Command is cli.Cli
+
+// The proofs about the journal would miss any other write.
+claim never uses journal.Storage.append except [journal.save]
+claim never uses journal.Storage.truncate except [journal.recover]
+claim never uses journal.save except [node.Node.learn]
 
 const exit_check_failed: u8 = 1
 const exit_bad_input: u8 = 2

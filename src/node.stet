@@ -29,6 +29,16 @@ pub type Node {
 }
   claim every method { @name == old @name and @peers == old @peers }
 
+  // These cover any method that's added later, which the proofs in src/model/ wouldn't call.
+  claim every method { keeps_all(old @register, @register) }
+  claim every method {
+    if not identical(@register, old @register) { journal.save returned _ }
+  }
+  claim every method { @is_stopped == (old @is_stopped or journal.save failed _) }
+  claim every pub method {
+    if old @is_stopped { journal.save never called and Radio.send never called }
+  }
+
 // Starts a device for the first time, or after a crash.
 pub fn Node.start(name: Str, peers: [DeviceName]) -> Node {
   claim if succeeds {
@@ -126,7 +136,6 @@ pub fn Node.record(edit self, circuit: Str, action: Action, clock: Moment) -> Re
   }
 
   claim if succeeds { @register.reports.has(result.id) } else { @is_stopped }
-  claim keeps_all(old @register, @register)
 
   claim if succeeds {
     last journal.save(saved) returned _ and gains_only(old @register, @register, saved)
@@ -188,7 +197,6 @@ pub fn Node.ask_peers(self) {
 
 pub fn Node.receive(edit self, message: Message) {
   claim if succeeds { has_learned(@register, message.news) } else { @is_stopped }
-  claim keeps_all(old @register, @register)
   claim gains_only(old @register, @register, message.news)
   claim if not identical(@register, old @register) {
     last journal.save(saved) returned _ and identical(saved, message.news)
