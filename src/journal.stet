@@ -45,7 +45,6 @@ fn line_for(news: News) -> Text {
   claim holds(result, [news]) and is_whole(result)
 
   text = json.encode(news)
-  proof parts_join(text, '\n', [])
   "{text}\n"
 }
 

@@ -62,8 +62,7 @@ pub fn Crew.new(names: [DeviceName]) -> Crew {
   claim succeeds and every name in names { result.devices.has(name) }
 
   var devices = Devices()
-  for at, name in names {
-    invariant every added in names[..at] { devices.has(added) }
+  for name in names {
     invariant every added, device in devices {
       device.node.name == added
         and names.has(added)

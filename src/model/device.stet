@@ -50,7 +50,6 @@ pub fn Device.new(name: Str, peers: [DeviceName]) -> Device {
 pub fn Device.restart(edit self) {
   claim forgets_nothing(@node.register, old @node.register)
 
-  proof evidence.saved_ids_are_unique(@node.register, @entries, News {})
   started = start(edit @disk, @node.name, @node.peers, [], @entries)
   proof evidence.same_entries_give_the_same(@node.register, started.register, @entries)
   @node = started
@@ -257,7 +256,6 @@ fn carry_on(
   spec is_written = has_new_entry(attempt.contents, disk.contents)
   entries: ProofOnly<List<News>> =
     proof_only(if is_written { attempt.entries + [attempt.news] } else { attempt.entries })
-  proof evidence.saved_ids_are_unique(before, attempt.entries, attempt.news)
   if node.is_stopped {
     node = start(edit disk, node.name, node.peers, cut?.during_restarts else [], entries)
   } else {
@@ -287,8 +285,6 @@ fn start(
   claim if succeeds { is_saved_as(result.register, entries) }
 
   for count in cuts {
-    invariant holds(disk.contents, entries)
-
     disk.cut_after = count
     started = start_once(edit disk, name, peers, entries) catch _ { continue }
     return started

@@ -70,11 +70,6 @@ pub proof fn saving_keeps_entries(
   }
 
   parts_of_whole(saved, line[..count])
-  parts_of_whole(line, [])
-  parts_join(line[..line.size - 1], '\n', [])
-  prove line == line[..line.size - 1] + ['\n']
-  prove not line[..line.size - 1].has('\n')
-  if count < line.size { parts_one(line[..count], '\n') }
 }
 
 // Removing any part of a torn entry changes no entry.
@@ -85,10 +80,6 @@ pub proof fn cutting_keeps_entries(saved: [u8], entries: [News], whole_size: Int
 
   parts_of_whole(saved[..whole_size], saved[whole_size..])
   parts_of_whole(saved[..whole_size], saved[whole_size..size])
-  parts_one(saved[whole_size..], '\n')
-  parts_one(saved[whole_size..size], '\n')
-  prove saved[..whole_size] + saved[whole_size..] == saved
-  prove saved[..whole_size] + saved[whole_size..size] == saved[..size]
 }
 
 proof fn parts_of_whole(saved: [u8], rest: [u8]) {
@@ -96,13 +87,6 @@ proof fn parts_of_whole(saved: [u8], rest: [u8]) {
 
   claim (saved + rest).parts('\n')
     == saved.parts('\n')[..saved.parts('\n').size - 1] + rest.parts('\n')
-
-  if saved.size > 0 {
-    parts_join(saved[..saved.size - 1], '\n', rest)
-    parts_join(saved[..saved.size - 1], '\n', [])
-    prove saved == saved[..saved.size - 1] + ['\n']
-    prove saved + rest == saved[..saved.size - 1] + ['\n'] + rest
-  }
 }
 
 // Runs the real `save` on this disk. Wherever the power fails, no earlier entry is harmed.

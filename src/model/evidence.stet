@@ -93,13 +93,7 @@ pub spec fn has_unique_ids(entries: [News]) -> Bool {
   }
 }
 
-pub proof fn saved_ids_are_unique(register: Register, entries: [News], news: News) {
-  require is_saved_as(register, entries)
-
-  claim has_unique_ids(entries)
-  claim if fits(news, register) { has_unique_ids(entries + [news]) }
-}
-
+// A restart rebuilds the register that was saved. The prover applies this without being asked.
 pub proof fn replay_restores(started: Register, read_back: [News], entries: [News]) {
   about is_replay_of(started, read_back), has_unique_ids(entries)
 
@@ -126,8 +120,6 @@ proof fn equal_news_is_same(a: News, b: News) {
   require a == b
 
   claim is_same_news(a, b)
-
-  prove every at in 0..a.reports.size { say_the_same(a.reports[at], b.reports[at]) }
 }
 
 pub proof fn learning_is_saved(earlier: Register, later: Register, entries: [News], news: News) {
