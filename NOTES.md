@@ -20,6 +20,7 @@
    or repeated.
 5. A device never confirms, sends or shows anything that a crash could make it forget.
 6. Once messages flow again, every device holds every saved report, and they all show the same.
+7. No id ever stands for two different reports, even after a crash.
 
 ## Other rules
 - A device has "seen" the reports that it holds. One that it has only heard of isn't in the history of

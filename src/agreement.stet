@@ -12,6 +12,7 @@ pub spec fn say_the_same(a: Report, b: Report) -> Bool {
 }
 
 // No id stands for one report on one device, and for something else on the other.
+// src/model/crew.stet proves that of any two devices in a crew.
 pub spec fn are_consistent(a: Register, b: Register) -> Bool {
   every id, report in a.reports {
     if b.reports.has(id) { say_the_same(report, b.reports[id]) }
