@@ -64,3 +64,14 @@ test "an option that's out of range is refused" with scenarios {
     expect result.exit_code == 2 and result.stdout.is_empty()
   })
 }
+
+test "socket#1 isn't shown as isolated because socket#2 was" with scenarios {
+  gap = each("", " ")
+  (one, two) = ("socket{gap}#1", "socket{gap}#2")
+  script = "crew ann\ncircuits {one} {two}\nrestore ann {one}\nisolate ann {two}\n"
+  with_tool(() => {
+    result = run_command("run -", input: script)
+    expect result.stdout == "" and result.exit_code == 2
+    expect result.stderr.starts_with("panel: line 2: ")
+  })
+}
