@@ -48,6 +48,34 @@ test "a mistake is reported with its line" {
     .starts_with("3: dead isn't one of isolated, no_reports")
 }
 
+// The ways in which people tell one socket from another.
+table Suffix | text: Str {
+  letter     | "é"
+  digit      | "1"
+  dash       | "-2"
+  slash      | "/3"
+  hash       | "#"
+  numbered   | "#4"
+  spaced     | " #5"
+}
+
+fn name_with(suffixes: [Suffix]) -> Text { "a{suffixes.map(suffix => suffix.text).join("")}" }
+
+test "names are read just as they're written, or else the script is refused" (
+  device_suffixes: List<Suffix>,
+  circuit_suffixes: List<Suffix>,
+) {
+  (device, circuit) = (name_with(device_suffixes), name_with(circuit_suffixes))
+  note = each("", " # see drawing #7")
+  script = "crew {device}{note}\ncircuits {circuit}{note}\ncrash {device}{note}"
+  parsed = parse(script) catch _ {
+    expect device.has('#') or circuit.has('#')
+    return
+  }
+
+  expect parsed == Scenario { crew: [device], circuits: [circuit], steps: [:crash(device)] }
+}
+
 test "no text makes the parser panic" (start: Text, rest: Text) {
   _ = error_for(start)
   _ = error_for("{header}{each("", "wait ", "clock ann ", "expect oven ")}{rest}")
