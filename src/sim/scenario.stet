@@ -34,9 +34,7 @@ pub fn parse(script: Str) -> Scenario {
   var scenario = Scenario { crew: [], circuits: [], steps: [] }
   lines = script.lines()
   for index, line in lines {
-    words = line.cut('#').0.words().list()
-    if words.is_empty() { continue }
-    scenario.add_line(words) catch e {
+    scenario.add_line(line) catch e {
       fail ScriptError { line_number: index + 1, message: e.message }
     }
   }
@@ -50,7 +48,9 @@ pub fn parse(script: Str) -> Scenario {
 
 const header_hint = "a script begins with `crew NAME...` and then `circuits NAME...`"
 
-fn Scenario.add_line(edit self, words: [Str]) {
+fn Scenario.add_line(edit self, line: Str) {
+  words = words_before_comment(line)
+  if words.is_empty() { return }
   if @crew.is_empty() {
     @crew = declared_names("crew", words)
   } else if @circuits.is_empty() {
@@ -59,6 +59,21 @@ fn Scenario.add_line(edit self, words: [Str]) {
     @steps.push(@parse_step(words))
   }
 }
+
+// If any # started a comment, `socket #1` and `socket #2` would be read as the same circuit.
+fn words_before_comment(line: Str) -> List<Str> {
+  if line.trim_start().starts_with("#") { return [] }
+  var words = List<Str>()
+  for word in line.words() {
+    if word == "#" { break }
+    if word.has('#') { fail BadLine { message: "`{word}`: {hash_hint}" } }
+    words.push(word)
+  }
+
+  words
+}
+
+const hash_hint = "a name can't hold a #, and a comment's # needs a space on each side"
 
 fn declared_names(keyword: Str, words: [Str]) -> List<Text> {
   if words.size < 2 or words[0] != keyword { fail BadLine { message: header_hint } }

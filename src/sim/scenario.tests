@@ -10,6 +10,7 @@ fn error_for(script: Str) -> Text {
 test "comments, blank lines and extra spaces are skipped" {
   expect parse("# A job\r\ncrew ann  bob\n\n circuits oven # one\nshow")
     == Scenario { crew: ["ann", "bob"], circuits: ["oven"], steps: [:show] }
+  expect parse("{header}  #crash ann\n####\nshow\t#").steps == [:show]
 }
 
 test "each kind of step is read" {
@@ -39,6 +40,7 @@ test "a mistake is reported with its line" {
   expect error_for("crew ann\nshow") == "2: {header_hint}"
   expect error_for("crew ann ann") == "1: ann is listed twice"
   expect error_for("crew a\u{1b}n") == "1: a name can't hold a control character"
+  expect error_for("crew ann\ncircuits socket#1") == "2: `socket#1`: {hash_hint}"
   expect error_for("{header}restore ann Oven") == "3: Oven isn't one of the circuits"
   expect error_for("{header}crash cy") == "3: cy isn't in the crew"
   expect error_for("{header}crash ann saving 101") == "3: 101 isn't a whole number from 0 to 100"
