@@ -25,3 +25,31 @@ test "the smallest shifts, and the worst networks, end in agreement too" {
   shift = Shift { devices: each(1, 3), circuits: 1, reports: each(0, 20), conditions }
   expect play(shift.scenario(1), 1, _ => {}).violation is none
 }
+
+// Returns the most reports that any one fault lasted for, going by the shift's story.
+fn longest_in_story(shift: Shift, seed: Int) -> Int {
+  var lengths = Map<Text, Int>(), longest = 0
+  _ = play(shift.scenario(seed), seed, line => {
+    words = line.words().list()
+    match words[1..] {
+      [name, "crashes"] | [name, "loses", "power", ..] | [name, "reports", _, _, "not", ..] => {
+        _ = lengths.get_or_insert("{name} is down", 0)
+      }
+      [name, "restarts"] => lengths.swap_remove("{name} is down")
+      else => {}
+    }
+
+    if words[2] != "reports" { return }
+    for fault in lengths.keys() {
+      lengths[fault] += 1
+      longest = max(longest, lengths[fault])
+    }
+  })
+
+  longest
+}
+
+test "a device that loses power doesn't stay down for most of the shift" {
+  shift = Shift { devices: 20, circuits: 1, reports: 200, conditions: Conditions { loss: 100 } }
+  expect 0 < longest_in_story(shift, 1) <= longest_fault
+}
