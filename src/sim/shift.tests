@@ -1,3 +1,4 @@
+import ./disk { Percent }
 import ./play { play }
 import ./totals { Totals }
 
@@ -36,6 +37,12 @@ fn longest_in_story(shift: Shift, seed: Int) -> Int {
         _ = lengths.get_or_insert("{name} is down", 0)
       }
       [name, "restarts"] => lengths.swap_remove("{name} is down")
+      [name, "goes", "offline"] => { _ = lengths.get_or_insert("{name} is offline", 0) }
+      [name, "goes", "online"] => lengths.swap_remove("{name} is offline")
+      [_, "link", _, a, _, b, _, "cut"] => { _ = lengths.get_or_insert("{a} to {b} is cut", 0) }
+      [_, "link", _, a, _, b, _, "mended"] => lengths.swap_remove("{a} to {b} is cut")
+      [whose, "clock", _, _, "0s", _] => lengths.swap_remove("{whose} clock is wrong")
+      [whose, "clock", ..] => { _ = lengths.get_or_insert("{whose} clock is wrong", 0) }
       else => {}
     }
 
@@ -52,4 +59,15 @@ fn longest_in_story(shift: Shift, seed: Int) -> Int {
 test "a device that loses power doesn't stay down for most of the shift" {
   shift = Shift { devices: 20, circuits: 1, reports: 200, conditions: Conditions { loss: 100 } }
   expect 0 < longest_in_story(shift, 1) <= longest_fault
+}
+
+type Devices = Int where 1 <= it <= 6
+
+test "every fault ends in time, whatever the crew and the network" (
+  devices: Devices,
+  loss: Percent,
+  seed: Int,
+) {
+  shift = Shift { devices, circuits: 1, reports: 40, conditions: Conditions { ..rough, loss } }
+  expect longest_in_story(shift, seed) <= longest_fault
 }
