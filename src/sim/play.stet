@@ -71,6 +71,9 @@ fn take_step(edit world: World, step: Step, say: fn(Str)) {
         stamped(now, "{device} will lose power {removed}% of the way through removing a torn save")
       )
     }
+    :cancel_power_cuts(device) => if world.cancel_power_cuts(device) {
+      say(stamped(now, "{device} won't lose power after all"))
+    }
     :restart(device) => if not world.is_up(device) {
       world.restart(device)
       say(

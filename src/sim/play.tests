@@ -28,6 +28,7 @@ type Move =
   | crash(Name)
   | crash_during_save(Name, Percent)
   | crash_during_restart(Name, Percent)
+  | cancel_power_cuts(Name)
   | restart(Name)
   | set_clock_error(Name, i32)
   | settle
@@ -42,6 +43,7 @@ fn Move.step(self) -> Step {
     :crash(device) => :crash(device.name)
     :crash_during_save(device, kept) => :crash_during_save(device.name, kept)
     :crash_during_restart(device, removed) => :crash_during_restart(device.name, removed)
+    :cancel_power_cuts(device) => :cancel_power_cuts(device.name)
     :restart(device) => :restart(device.name)
     :set_clock_error(device, seconds) => :set_clock_error(device.name, seconds)
     :settle => :settle

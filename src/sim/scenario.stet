@@ -17,6 +17,7 @@ pub type Step =
   | crash(device: DeviceName)
   | crash_during_save(device: DeviceName, kept: Percent)
   | crash_during_restart(device: DeviceName, removed: Percent)
+  | cancel_power_cuts(device: DeviceName)  // Only made-up shifts use this.
   | restart(device: DeviceName)
   | set_clock_error(device: DeviceName, seconds: i32)
   | settle

@@ -40,16 +40,19 @@ pub fn Shift.scenario(self, seed: Int) -> Scenario {
 fn pick_fault(edit rng: random.Rng, crew: [DeviceName]) -> (List<Step>, List<Step>) {
   device = crew[rng.below(crew.size)]
   other = crew[rng.below(crew.size)]
+
+  // The first restart may lose power. A cut that was left pending would have no restart after it.
+  revive: List<Step> = [:restart(device), :cancel_power_cuts(device), :restart(device)]
   match rng.below(7) {
-    0 => ([:crash(device)], [:restart(device)])
-    1 => ([:crash_during_save(device, rng.between(0, 99))], [:restart(device)])
-    2 => ([:crash_during_save(device, 100)], [:restart(device)])
+    0 => ([:crash(device)], revive)
+    1 => ([:crash_during_save(device, rng.between(0, 99))], revive)
+    2 => ([:crash_during_save(device, 100)], revive)
     3 => (
       [
         :crash_during_save(device, rng.between(1, 99)),
         :crash_during_restart(device, rng.between(0, 100)),
       ],
-      [:restart(device), :restart(device)],
+      revive,
     )
     4 => ([:set_clock_error(device, i32(rng.between(-7200, 7200)))], [:set_clock_error(device, 0)])
     5 if other != device => ([:set_link(device, other, false)], [:set_link(device, other, true)])

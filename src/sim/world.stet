@@ -114,6 +114,15 @@ pub fn World.crash_during_restart(edit self, name: Str, removed: Percent) {
   @devices[name].disk.truncate_tear = removed
 }
 
+// Calls off the power cuts that the device was still due, and returns whether there were any.
+pub fn World.cancel_power_cuts(edit self, name: Str) -> ignorable Bool {
+  edit disk = @devices[name].disk
+  were_due = disk.tear is not none or disk.truncate_tear is not none
+  disk.tear = none
+  disk.truncate_tear = none
+  were_due
+}
+
 // Does nothing to a device that's up. If it loses power as it starts, it stays down.
 pub fn World.restart(edit self, name: Str) {
   if @is_up(name) { return }
@@ -156,8 +165,7 @@ pub fn World.wait(edit self, seconds: Int) {
 pub fn World.settle(edit self) {
   @network.heal()
   for name in copy @crew {
-    @devices[name].disk.tear = none
-    @devices[name].disk.truncate_tear = none
+    @cancel_power_cuts(name)
     @restart(name)
   }
 
