@@ -22,6 +22,14 @@ pub spec fn holds(saved: [u8], entries: [News]) -> Bool {
   lines.size == entries.size + 1 and every at, entry in entries { json.spells(lines[at], entry) }
 }
 
+// Like `holds`, but for bytes that anything may have written, in any style of JSON.
+spec fn reads_as(saved: [u8], entries: [News]) -> Bool {
+  lines = saved.parts('\n')
+  lines.size == entries.size + 1 and every at, entry in entries { says(lines[at], entry) }
+}
+
+spec fn says(line: [u8], entry: News) -> Bool { json.means_strictly(json.unmarked(line), entry) }
+
 // The bytes don't end in a torn entry.
 pub spec fn is_whole(saved: [u8]) -> Bool { saved.size == 0 or saved[saved.size - 1] == '\n' }
 
@@ -58,9 +66,9 @@ pub fn recover() -> List<News> {
     }
   }
 
-  // Whatever the bytes are, no line is skipped.
+  // Whatever the bytes are, no line is skipped, or taken for something that it doesn't say.
   claim if succeeds {
-    last Storage.read_all returned saved and result.size == saved.parts('\n').size - 1
+    last Storage.read_all returned saved and reads_as(saved, result)
   }
 
   // It only ever removes a torn entry, and doesn't succeed while there is one.
@@ -85,15 +93,14 @@ fn read_entries(saved: [u8]) -> (List<News>, Size) {
     if holds(saved, written) { succeeds and result.0 == written }
   }
 
-  claim if succeeds {
-    result.0.size == saved.parts('\n').size - 1 and is_whole_size(saved, result.1)
-  }
+  claim if succeeds { reads_as(saved, result.0) and is_whole_size(saved, result.1) }
 
   spec lines = saved.parts('\n')
   var entries = List<News>(), whole_size = 0
   while saved[whole_size..].find('\n') is some(length) {
     invariant 0 <= whole_size <= saved.size and is_whole(saved[..whole_size])
     invariant entries.size < lines.size and lines[entries.size..] == saved[whole_size..].parts('\n')
+    invariant every at, entry in entries { says(lines[at], entry) }
     invariant every written: List<News> {
       if holds(saved, written) {
         every at, entry in entries { entry == written[at] }
