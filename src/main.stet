@@ -39,6 +39,11 @@ claim never uses journal.Storage.append except [journal.save]
 claim never uses journal.Storage.truncate except [journal.recover]
 claim never uses journal.save except [node.Node.learn]
 
+// Another way to learn or send could reuse an id, or send a report that isn't saved. Before you
+// list one here, add it to src/model/.
+claim never uses node.Node.learn except [node.Node.record, node.Node.receive]
+claim never uses node.Radio.send except [node.Node.record, node.Node.receive, node.Node.ask_peers]
+
 const exit_check_failed: u8 = 1
 const exit_bad_input: u8 = 2
 
