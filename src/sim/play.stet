@@ -10,6 +10,9 @@ pub data Failed { second: Int, message: Text }
 
 // Passes each line of the story to `say`. Every scenario ends by settling, to check agreement.
 pub fn play(scenario: Scenario, seed: Int, say: fn(Str)) -> World {
+  // A run never passes once the audit has found a broken rule.
+  claim if succeeds { result.violation is none }
+
   var world = World.new(scenario.crew, scenario.circuits, seed)
   for step in scenario.steps + [:settle, :show] {
     take_step(edit world, step, say)
