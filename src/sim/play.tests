@@ -14,6 +14,46 @@ test "each scenario meets its expectations, whatever the seed" {
   }
 }
 
+// Plays these steps, and returns the story, or else the message that it fails with.
+fn story_of(steps: Str) -> Text {
+  var story = ""
+  parsed = scenario.parse("crew ann bob cy\ncircuits oven\n{steps}")
+  _ = play(parsed, 1, line => story.add("{line}\n")) catch e { return e.message }
+  story
+}
+
+// Steps that leave Ann with each status, by the word that a script has for it.
+const ways_to_show: List<(Text, Text)> = [
+  ("isolated", "isolate ann oven"),
+  ("no_reports", ""),
+  ("missing_reports", "offline ann\nisolate bob oven\nonline ann\nwait 6"),
+  ("concurrent_reports", "isolate ann oven\nisolate bob oven\nwait 1"),
+  ("restored", "restore ann oven"),
+  ("device_down", "crash ann"),
+]
+
+test "an expectation is met by its own status, and by no other" {
+  for (shown, steps) in ways_to_show {
+    for (expected, _) in ways_to_show {
+      story = story_of("{steps}\nexpect ann oven {expected}")
+      expect story.ends_with("which the script doesn't expect") == (shown != expected)
+    }
+  }
+}
+
+test "one device that differs is enough to fail an expectation, and isn't hidden by `show`" {
+  (odd, others) = each(("ann", "bob, cy"), ("bob", "ann, cy"), ("cy", "ann, bob"))
+  steps = "isolate ann oven\nwait 1\nrestore {odd} oven\n"
+  expect story_of("{steps}expect oven isolated")
+    == "{odd} shows oven as POSSIBLY LIVE (restored), which the script doesn't expect"
+  expect story_of("{steps}show").contains("| oven  ISOLATED (ann#1)          on {others}\n")
+}
+
+test "a wrong clock is on its device's reports, even after `settle`" {
+  story = story_of("clock ann -3600\nsettle\nisolate ann oven\nisolate bob oven")
+  expect story.contains("ann#1, at 07:00:07") and story.contains("bob#1, at 08:00:07")
+}
+
 // With so few devices and circuits, generated steps often clash.
 type Name = ann | bob | cy
 type Wire = oven | lights
