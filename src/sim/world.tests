@@ -18,6 +18,17 @@ test "a report reaches the crew in a second" {
   expect world.all_show(:isolated(report.id))
 }
 
+test "devices ask for news every five seconds, and settling takes seven" {
+  var world = three_devices()
+  for second in 1..=20 {
+    world.wait(1)
+    expect world.network.traffic.sent == 6 * (second / 5)
+  }
+
+  world.settle()
+  expect world.network.now == 27
+}
+
 test "a report is relayed between devices that never meet, even after its author crashes" {
   var world = three_devices()
   world.network.set_link("ann", "cy", false)
@@ -104,6 +115,22 @@ test "the audit notices a saved report that's lost in a crash" {
   world.devices["ann"].disk.contents.clear()
   world.restart("ann")
   expect world.violation == :wrong_reports("ann")
+}
+
+test "the audit looks as soon as a device records or receives a report" {
+  var world = three_devices()
+  world.must_record("ann", :restored)
+  world.wait(1)
+  world.devices["bob"].node = with Storage = SimulatedDisk {} { Node.start("bob", []) }
+
+  if each(true, false) {
+    world.must_record("bob", :isolated)
+  } else {
+    world.must_record("ann", :isolated)
+    world.wait(1)
+  }
+
+  expect world.violation == :wrong_reports("bob")
 }
 
 test "the audit notices a report that's changed on a disk, even if the same is still shown" {
