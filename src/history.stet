@@ -1,4 +1,4 @@
-// Causal histories: exact sets of report ids, which stay small however many reports there are.
+// Causal histories: exact sets of report ids. One with no gaps is just a number for each author.
 import json { Json }
 
 pub type DeviceName = Text
@@ -8,7 +8,7 @@ pub data ReportId { author: DeviceName, number: Int } where number >= 1
 
 pub fn ReportId.label(self) -> Text { "{@author}#{@number}" }
 
-// A version vector, plus the few ids that arrived ahead of their author's earlier ones.
+// A version vector, plus each id that arrived ahead of their author's earlier ones.
 pub type History {
   // The history has each author's reports from 1 up to this number.
   counts: Map<DeviceName, Count> = Map(),

@@ -4,6 +4,8 @@ import ./register { News }
 
 // One file that outlives a crash. A write is durable once it returns.
 pub port Storage {
+  // What this returns has to be durable too, even if the write that left it there failed. A node
+  // sends what it reads back, and would use an id again if a later crash took that away.
   read_all() readonly -> List<u8>
 
   // If this fails, any first part of the bytes may have been kept, or all of them.
