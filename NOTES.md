@@ -1,34 +1,29 @@
 # Notes
 
 ## Open questions
-1. **What about a restoration that a device has heard nothing of?** An offline device goes on showing
-   a circuit as isolated after someone else restores it. The spec allows that, since it speaks of the
-   reports that a device knows of, and forbids a timeout, since clock time never settles the question.
-   So "isolated" doesn't replace locking off and testing for dead.
-2. **Which circuits does a gap affect?** Every circuit, here. A device can't tell what a report that
-   it lacks is about, so any circuit may be the one that was restored. If the only device that holds a
-   known report never comes back, the others show everything as possibly live for good.
-3. **Do two concurrent isolations make a circuit isolated?** Not here, since neither follows the other.
-   It takes one more isolation report, from a device that holds both.
-4. **Is a torn save missing evidence?** Not here. If a device loses power while saving a restoration,
-   its own or a peer's, it restarts showing the earlier isolation. It could instead show everything as
-   possibly live until a peer answers, but then a device that restarts offline would be no use. Nor
-   would that cover a cut before the first byte, which leaves no trace.
-5. **Does storage have to be distrusted?** The spec names only crashes, so entries have no checksum. One
-   flipped bit in a restoration's circuit name, or in the journal's last newline, brings the earlier
-   isolation back. A device that loses a saved entry of its own also uses that report's number again,
-   and the crew may then never agree. Real devices would need checksums, and a new name after any loss.
+1. **May a device save a peer's earlier restoration while someone is shown SAFE TO WORK?** Here it may,
+   since every device has to end up with every report. Rule 8 is taken to forbid making a new one. The
+   isolation that's shown already follows any that's still being passed around.
 
 ## Rules that must always hold
 1. A device shows a circuit as isolated only if it holds an isolation report that follows every other
-   report it knows of for that circuit.
+   isolation and restoration it knows of for that circuit. Locks and unlocks say nothing about power.
 2. While a device knows of a report that it doesn't hold, it shows nothing as isolated.
 3. What a clock says never changes what a device shows.
-4. A saved report is never lost or changed, whatever crashes, and however messages are lost, delayed
-   or repeated.
-5. A device never confirms, sends or shows anything that a crash could make it forget.
-6. Once messages flow again, every device holds every saved report, and they all show the same.
+4. A saved report, which may be a lock or an unlock, is never lost or changed, whatever crashes, and
+   however messages are lost, delayed or repeated.
+5. A device never confirms, sends or shows anything that a crash could make it forget. That includes word
+   that a device has saved a lock.
+6. Once messages flow again, every device holds every saved report, they all show the same statuses and
+   locks, and no lock lacks word.
 7. No id ever stands for two different reports, even after a crash.
+8. While a device shows SAFE TO WORK, no device can save a restoration of that circuit, and the isolation
+   that it shows follows every restoration of it that any device has saved, whatever crashes, and however
+   messages are lost, delayed or repeated.
+9. Only its owner's unlock removes a lock, and word of one lock never counts for a later one.
+10. A script with no locks, or a shift without `--locks`, prints just what it did before there were locks,
+    for the same seed. So it sends the same messages, and saves the same bytes, since a power cut keeps a
+    percentage of them.
 
 ## Other rules
 - A device has "seen" the reports that it holds. One that it has only heard of isn't in the history of
@@ -46,3 +41,22 @@
 - `crash ann restarting` waits for a restart that has a torn save to remove, since no other writes.
 - In a random shift, every fault ends within 12 reports. A power cut that hasn't struck by then is
   called off.
+- A gap casts doubt on every circuit, since a device can't tell what a report that it lacks is about.
+- Two concurrent isolations don't make a circuit isolated. It takes one more, from a device that holds
+  both.
+- A torn save isn't missing evidence. A device that loses power while saving a restoration, its own or a
+  peer's, restarts showing the earlier isolation.
+- A refused step leaves a pending `crash ann saving` for the next save, which may be a save of word.
+- A lock that's whole on the disk counts as saved, for the length of `settle` too, even if it wasn't
+  confirmed.
+- `expect oven safe` and `expect oven not_safe` check every device, as the other expectations do.
+- With `--locks`, a shift's `--reports` counts its tries to lock and unlock too, and those that are
+  refused.
+- Known limit: an offline device goes on showing a circuit as isolated after someone else restores it, and
+  no timeout changes that. Only SAFE TO WORK rules it out, and neither replaces testing for dead.
+- Known limit: if the only device that holds a known report never comes back, the others show everything
+  as possibly live for good. Nor can a lost device's locks be removed, or a new lock become safe.
+- Known limit: storage is trusted, so entries have no checksum. One flipped bit in a restoration's circuit
+  name, or in the journal's last newline, brings the earlier isolation back. A device that loses a saved
+  entry of its own uses that report's number again, and the crew may then never agree. Real devices would
+  need checksums, and a new name after any loss.
