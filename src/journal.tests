@@ -72,3 +72,15 @@ test "a clock that's wildly wrong doesn't spoil an entry" {
   save(entry)
   expect recover() == [entry]
 }
+
+// A power cut keeps a percentage of an entry, so one more byte could change a script's story.
+test "an entry that has nothing to do with locks is read and written as it always was" {
+  line = `{"reports":[{"id":{"author":"ann","number":1},"circuit":"oven","action":"isolated",`
+    + `"history":{"counts":{},"strays":[]},"clock":"1970-01-01T00:00:00.000Z"}],`
+    + `"known":{"counts":{},"strays":[]}}`
+    + "\n"
+  var ann = Register.new()
+  entry = News { reports: [write(edit ann, "ann", :isolated)] }
+  save(entry)
+  expect Storage.contents == line.bytes and recover() == [entry]
+}

@@ -75,3 +75,17 @@ test "socket#1 isn't shown as isolated because socket#2 was" with scenarios {
     expect result.stderr.starts_with("panel: line 2: ")
   })
 }
+
+test "a shift without locks goes just as it did before there were any" with scenarios {
+  stdout = """
+    reports   208 saved
+    messages  4297 sent, 1663 lost, 2533 delayed, 235 repeated
+    crashes   73, with 39 during a save and 18 during a restart
+    statuses  4998 audited: 1395 isolated, 499 concurrent, 2100 with reports missing
+    ok: 3 runs ended in agreement, with no rule broken
+
+    """
+  with_tool(() => {
+    expect run_command("random --runs 3") == CommandResult { stdout }
+  })
+}
