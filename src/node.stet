@@ -2,6 +2,7 @@
 // it.
 import ./history { DeviceName, History, ReportId }
 import ./journal
+import ./locks { Locks, locks_in }
 import ./register { News, Register }
 import ./report { Action, Report }
 import ./status { Status, shows_isolation, status_of }
@@ -121,6 +122,12 @@ pub fn Node.status(self, circuit: Str) -> Status {
   claim if not @is_stopped { result == status_of(@register, circuit) }
 
   if @is_stopped { :possibly_live(:device_down) } else { status_of(@register, circuit) }
+}
+
+pub fn Node.locks(self) -> Locks {
+  claim if @is_stopped { result.is_empty() } else { identical(result, locks_in(@register)) }
+
+  if @is_stopped { Locks() } else { locks_in(@register) }
 }
 
 // Records an electrician's report, and tells the peers. Returning it confirms that it's saved.

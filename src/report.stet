@@ -2,7 +2,9 @@
 import ./history { History, ReportId }
 
 pub type Circuit = Text
-pub type Action = isolated | restored
+pub type Action = isolated | restored | locked | unlocked
+
+pub fn Action.is_about_power(self) -> Bool { self is :isolated | :restored }
 
 pub data Report {
   id: ReportId,

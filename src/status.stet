@@ -13,8 +13,8 @@ pub table Doubt      | reason: Str {
   device_down        | "device is down"
 }
 
-// The spec's rule: the device holds this isolation report, it follows every other report for the
-// circuit, and there are no gaps.
+// The spec's rule: the device holds this isolation report, it follows every other report of the
+// circuit's power, and there are no gaps.
 pub spec fn shows_isolation(register: Register, circuit: Str, id: ReportId) -> Bool {
   register.reports.has(id)
     and register.reports[id].action == :isolated
@@ -22,9 +22,14 @@ pub spec fn shows_isolation(register: Register, circuit: Str, id: ReportId) -> B
     and has_no_gaps(register)
 }
 
+// Locks and unlocks say nothing about power.
+pub spec fn tells_power(report: Report, circuit: Str) -> Bool {
+  report.circuit == circuit and report.action is not :locked | :unlocked
+}
+
 pub spec fn is_latest(register: Register, circuit: Str, report: Report) -> Bool {
-  report.circuit == circuit and every id, other in register.reports {
-    if other.circuit == circuit and id != report.id {
+  tells_power(report, circuit) and every id, other in register.reports {
+    if tells_power(other, circuit) and id != report.id {
       report.history.has(id) and not other.history.has(report.id)
     }
   }
@@ -46,7 +51,7 @@ pub fn status_of(register: Register, circuit: Str) -> Status {
   claim result != :possibly_live(:device_down)
   claim (result == :possibly_live(:missing_reports)) == not has_no_gaps(register)
   claim if has_no_gaps(register) {
-    is_unreported = every _, report in register.reports { report.circuit != circuit }
+    is_unreported = every _, report in register.reports { not tells_power(report, circuit) }
     is_restored = any _, report in register.reports {
       report.action == :restored and is_latest(register, circuit, report)
     }
@@ -78,22 +83,18 @@ pub fn status_of(register: Register, circuit: Str) -> Status {
 
   latest = find_latest(register, circuit) else return :possibly_live(:no_reports)
   for id, other in register.reports {
-    if other.circuit == circuit and id != latest.id and not latest.follows(other) {
-      return :possibly_live(:concurrent_reports)
-    }
+    if other.circuit != circuit or not other.action.is_about_power() { continue }
+    if id != latest.id and not latest.follows(other) { return :possibly_live(:concurrent_reports) }
   }
 
-  match latest.action {
-    :isolated => :isolated(latest.id)
-    :restored => :possibly_live(:restored)
-  }
+  if latest.action == :isolated { :isolated(latest.id) } else { :possibly_live(:restored) }
 }
 
-// Returns the circuit's report that follows all its others if there is one, or else any of them.
+// Of the circuit's isolations and restorations, returns the one that follows the rest, or else any.
 fn find_latest(register: Register, circuit: Str) -> read Report? {
-  claim (result is none) == every _, report in register.reports { report.circuit != circuit }
+  claim (result is none) == every _, report in register.reports { not tells_power(report, circuit) }
   claim if result is some(found) {
-    found.circuit == circuit
+    tells_power(found, circuit)
       and register.reports.has(found.id)
       and identical(register.reports[found.id], found)
   }
@@ -105,18 +106,18 @@ fn find_latest(register: Register, circuit: Str) -> read Report? {
   var latest: read Report? = none
   for _, report in register.reports {
     invariant if latest is some(found) {
-      found.circuit == circuit
+      tells_power(found, circuit)
         and register.reports.has(found.id)
         and identical(register.reports[found.id], found)
     }
 
     invariant every id, passed in register.reports {
-      if not _rest.has(id) and passed.circuit == circuit {
+      if not _rest.has(id) and tells_power(passed, circuit) {
         latest is some(found) and (found.id == id or not is_latest(register, circuit, passed))
       }
     }
 
-    if report.circuit != circuit { continue }
+    if report.circuit != circuit or not report.action.is_about_power() { continue }
     if latest is some(best) and not report.follows(best) { continue }
     latest = report
   }

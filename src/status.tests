@@ -1,5 +1,6 @@
 import ./helpers { holding, write }
 import ./register { News }
+import ./report { Action }
 
 test "a circuit with no reports is possibly live" {
   var ann = Register.new()
@@ -71,4 +72,22 @@ test "reports that each claim to have seen the other settle nothing" {
   two = write(edit bob, "bob", :restored)
   looped = holding([Report { ..one, history: bob.held }, Report { ..two, history: ann.held }])
   expect status_of(looped, "oven") == :possibly_live(:concurrent_reports)
+}
+
+test "a lock or an unlock says nothing about power, and needn't be followed" {
+  var ann = Register.new(), bob = Register.new()
+  action: Action = each(:locked, :unlocked)
+  apart = write(edit bob, "bob", action)
+  expect status_of(bob, "oven") == :possibly_live(:no_reports)
+
+  isolation = write(edit ann, "ann", :isolated)
+  later = write(edit ann, "ann", action)
+  expect status_of(holding([apart, isolation, later]), "oven") == :isolated(isolation.id)
+}
+
+test "a missing lock or unlock is a gap" {
+  var ann = Register.new()
+  write(edit ann, "ann", each(:locked, :unlocked))
+  isolation = write(edit ann, "ann", :isolated)
+  expect status_of(holding([isolation]), "oven") == :possibly_live(:missing_reports)
 }

@@ -3,6 +3,7 @@
 // a History to compare it with its own account.
 import bitset { BitSet }
 import /src/history { DeviceName, History, ReportId }
+import /src/locks { Lock, Locks }
 import /src/report { Action, Circuit, Report }
 import /src/status { Status }
 
@@ -22,7 +23,9 @@ type Account { written: Int = 0, held: BitSet = BitSet.new(), known: BitSet = Bi
 pub type Audit {
   facts: List<Fact> = [],
   positions: Map<ReportId, Size> = Map(),
+  // Each circuit's isolations and restorations.
   by_circuit: Map<Circuit, List<Size>> = Map(),
+  locks_and_unlocks: List<Size> = [],
   accounts: Map<DeviceName, Account>,
 }
 
@@ -42,7 +45,11 @@ pub fn Audit.note_report(edit self, name: Str, circuit: Str, action: Action, clo
   id = ReportId { author: name, number: account.written }
   @facts.push(Fact { id, circuit, action, clock, had_seen: account.held })
   @positions[id] = position
-  @by_circuit.get_or_insert(circuit, []).push(position)
+  match action {
+    :isolated | :restored => @by_circuit.get_or_insert(circuit, []).push(position)
+    :locked | :unlocked => @locks_and_unlocks.push(position)
+  }
+
   account.held.add(position)
   account.known.add(position)
 }
@@ -80,6 +87,21 @@ pub fn Audit.expected_status(self, name: Str, circuit: Str) -> Status {
   }
 
   if fact.action == :isolated { :isolated(fact.id) } else { :possibly_live(:restored) }
+}
+
+// Goes through the locks and unlocks that the device holds, in the order that they were really
+// made.
+pub fn Audit.expected_locks(self, name: Str) -> Locks {
+  held = @accounts[name].held
+  var on = Locks()
+  for position in @locks_and_unlocks {
+    if not held.has(position) { continue }
+    fact = @facts[position]
+    lock = Lock { circuit: fact.circuit, owner: fact.id.author }
+    if fact.action == :locked { on[lock] = fact.id } else { on.swap_remove(lock) }
+  }
+
+  on
 }
 
 // Returns whether these are exactly the reports that have reached the device's disk.

@@ -1,6 +1,8 @@
 // Plays a scenario, and tells the story of it.
 import time
 import unicode
+import /src/history { DeviceName }
+import /src/locks { Lock, Locks }
 import /src/status { Status }
 import ./scenario { Expected, Scenario, Step }
 import ./world { Violation, World }
@@ -114,11 +116,17 @@ fn meets(shown: Status, expected: Expected) -> Bool {
 
 // Returns a table with a row for each circuit and status, and the devices that show it.
 fn display(world: World) -> Text {
+  locks_by_device = Map.of(world.crew, device => (device, world.locks(device)))
   var rows = List<List<Text>>()
   for circuit in world.circuits {
-    for status, devices in world.crew.group_by(device => world.status(device, circuit)) {
+    by_text = world.crew.group_by(device => {
+      describe(world.status(device, circuit))
+        + describe_locks(locks_by_device[device], circuit, world.crew)
+    })
+
+    for text, devices in by_text {
       who = if devices.size == world.crew.size { "every device" } else { devices.join(", ") }
-      rows.push(["       | {circuit}", describe(status), "on {who}"])
+      rows.push(["       | {circuit}", text, "on {who}"])
     }
   }
 
@@ -132,12 +140,19 @@ fn describe(status: Status) -> Text {
   }
 }
 
+fn describe_locks(locks: Locks, circuit: Str, crew: [DeviceName]) -> Text {
+  if locks.is_empty() { return "" }
+  owners = crew.filter(owner => locks.has(Lock { circuit, owner }))
+  if owners.is_empty() { "" } else { ", locked by {owners.join(", ")}" }
+}
+
 fn describe_violation(violation: Violation) -> Text {
   match violation {
     :wrong_status(device, circuit, shown, expected) => {
       "{device} shows {circuit} as {describe(shown)}, but should show {describe(expected)}"
     }
     :wrong_reports(device) => "{device} doesn't hold exactly the reports that it saved"
+    :wrong_locks(device) => "{device} doesn't show exactly the locks that it should"
     :damaged_journal(device) => "{device} can't read its own journal"
     :not_caught_up(device) => "{device} still lacks reports, though messages flow again"
   }

@@ -49,6 +49,17 @@ test "one device that differs is enough to fail an expectation, and isn't hidden
   expect story_of("{steps}show").contains("| oven  ISOLATED (ann#1)          on {others}\n")
 }
 
+test "devices share a row only if they have the same locks, which are in the crew's order" {
+  story = story_of("isolate ann oven\nwait 1\nlock cy oven\nwait 1\nlock bob oven\ncrash ann\nshow")
+  rows = """
+           | oven  POSSIBLY LIVE (device is down)       on ann
+           | oven  ISOLATED (ann#1), locked by bob, cy  on bob
+           | oven  ISOLATED (ann#1), locked by cy       on cy
+
+    """
+  expect story.contains(rows)
+}
+
 test "a wrong clock is on its device's reports, even after `settle`" {
   story = story_of("clock ann -3600\nsettle\nisolate ann oven\nisolate bob oven")
   expect story.contains("ann#1, at 07:00:07") and story.contains("bob#1, at 08:00:07")
@@ -95,8 +106,8 @@ fn play_moves(moves: [Move], seed: Int) -> World {
   play(Scenario { crew: ["ann", "bob", "cy"], circuits: ["oven", "lights"], steps }, seed, _ => {})
 }
 
-fn World.screens(self) -> List<List<Status>> {
-  @crew.map(device => @circuits.map(circuit => @status(device, circuit)))
+fn World.screens(self) -> List<(List<Status>, Locks)> {
+  @crew.map(device => (@circuits.map(circuit => @status(device, circuit)), @locks(device)))
 }
 
 test "whatever happens, no rule is broken and the devices end up agreeing" (

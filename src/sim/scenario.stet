@@ -94,6 +94,8 @@ fn Scenario.parse_step(self, words: [Str]) -> Step {
   match words {
     ["isolate", name, circuit] => :record(@device(name), @circuit(circuit), :isolated)
     ["restore", name, circuit] => :record(@device(name), @circuit(circuit), :restored)
+    ["lock", name, circuit] => :record(@device(name), @circuit(circuit), :locked)
+    ["unlock", name, circuit] => :record(@device(name), @circuit(circuit), :unlocked)
     ["wait", time] => :wait(seconds(time))
     ["network", "loss", loss, "repeat", repeat, "delay", delay] => :set_conditions(Conditions {
       loss: percent(loss),

@@ -16,6 +16,8 @@ test "comments, blank lines and extra spaces are skipped" {
 test "each kind of step is read" {
   expect step("isolate ann oven") == :record("ann", "oven", :isolated)
   expect step("restore bob oven") == :record("bob", "oven", :restored)
+  expect step("lock ann oven") == :record("ann", "oven", :locked)
+  expect step("unlock bob oven") == :record("bob", "oven", :unlocked)
   expect step("wait 7") == :wait(7)
   expect step("network loss 1 repeat 2 delay 3")
     == :set_conditions(Conditions { loss: 1, repeat: 2, delay: 3 })

@@ -3,6 +3,7 @@
 import bitset { BitSet }
 import /src/history { DeviceName }
 import /src/journal { Damaged, Storage, WriteFailed }
+import /src/locks { Locks }
 import /src/node { Message, Node, Radio }
 import /src/report { Action, Circuit, Report }
 import /src/status { Status }
@@ -36,6 +37,7 @@ pub data Parcel { message: Message, sender_knew: BitSet }
 pub type Violation =
   | wrong_status(device: DeviceName, circuit: Circuit, shown: Status, expected: Status)
   | wrong_reports(device: DeviceName)
+  | wrong_locks(device: DeviceName)
   | damaged_journal(device: DeviceName)
   | not_caught_up(device: DeviceName)
 
@@ -79,6 +81,11 @@ pub fn World.is_up(self, name: Str) -> Bool { @devices[name].node is not none }
 pub fn World.status(self, name: Str, circuit: Str) -> Status {
   node = @devices[name].node else return :possibly_live(:device_down)
   node.status(circuit)
+}
+
+pub fn World.locks(self, name: Str) -> Locks {
+  node = @devices[name].node else return Locks()
+  node.locks()
 }
 
 // Returns none if the device is down, or goes down before it confirms the report.
@@ -235,6 +242,8 @@ fn World.check(edit self, name: Str) {
       return @note_violation(:wrong_status(name, circuit, shown, expected))
     }
   }
+
+  if node.locks() != @audit.expected_locks(name) { @note_violation(:wrong_locks(name)) }
 }
 
 // Starts a spare node from a copy of the disk, since damage would stay hidden until the next crash.
