@@ -1,7 +1,8 @@
 // The rules for personal locks.
 import ./history { DeviceName, ReportId }
 import ./register { Register }
-import ./report { Circuit }
+import ./report { Action, Circuit }
+import ./status { status_of }
 
 pub data Lock { circuit: Circuit, owner: DeviceName }
 
@@ -44,4 +45,62 @@ pub fn locks_in(register: Register) -> Locks {
 
   latest.retain((_, id) => register.reports[id].action == :locked)
   latest
+}
+
+pub type Refusal = already_locked | possibly_live | not_locked | locked(by: List<DeviceName>)
+
+pub spec fn is_locked_by(register: Register, circuit: Str, owner: Str) -> Bool {
+  any id, _ in register.reports { id.author == owner and has_lock(register, circuit, id) }
+}
+
+// Returns why this register's device won't make the report, if it won't.
+pub fn refusal_for(register: Register, author: Str, circuit: Str, action: Action) -> Refusal? {
+  claim if action == :isolated { result is none }
+  claim if action == :locked {
+    if is_locked_by(register, circuit, author) {
+      result is some(:already_locked)
+    } else if status_of(register, circuit) is :isolated(_) {
+      result is none
+    } else {
+      result is some(:possibly_live)
+    }
+  }
+
+  claim if action == :unlocked {
+    if is_locked_by(register, circuit, author) {
+      result is none
+    } else {
+      result is some(:not_locked)
+    }
+  }
+
+  claim if action == :restored {
+    (result is none) == every id, _ in register.reports { not has_lock(register, circuit, id) }
+  }
+
+  claim if action == :restored and result is some(refusal) {
+    refusal is :locked(owners)
+      and every owner: DeviceName { owners.has(owner) == is_locked_by(register, circuit, owner) }
+  }
+
+  if action == :isolated { return none }
+  owners = owners_of(register, circuit)
+  match action {
+    :locked if owners.has(author) => :already_locked
+    :locked if status_of(register, circuit) is not :isolated(_) => :possibly_live
+    :unlocked if not owners.has(author) => :not_locked
+    :restored if not owners.is_empty() => :locked(owners)
+    else => none
+  }
+}
+
+fn owners_of(register: Register, circuit: Str) -> List<DeviceName> {
+  claim every owner: DeviceName { result.has(owner) == is_locked_by(register, circuit, owner) }
+
+  var owners = List<DeviceName>()
+  for lock, _ in locks_in(register) {
+    if lock.circuit == circuit { owners.push(lock.owner) }
+  }
+
+  owners
 }

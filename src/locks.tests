@@ -24,3 +24,27 @@ test "nothing but its owner's unlock of that circuit removes a lock" {
   for action in [Action.locked, :restored, :unlocked] { write(edit crew, "bob", action) }
   expect locks_in(crew) == Map.of_pairs([(anns, lock.id)])
 }
+
+test "a lock needs an isolation, and an unlock needs one's own lock" {
+  var crew = Register.new()
+  expect refusal_for(crew, "ann", "oven", :locked) == :possibly_live
+  write(edit crew, "ann", :isolated)
+  write(edit crew, "bob", :locked)
+  expect refusal_for(crew, "ann", "oven", :locked) is none
+  expect refusal_for(crew, "ann", "oven", :unlocked) == :not_locked
+
+  // Once it's on, the circuit's status makes no difference.
+  write(edit crew, "ann", :locked)
+  write(edit crew, "cy", each(:isolated, :restored))
+  expect refusal_for(crew, "ann", "oven", :locked) == :already_locked
+  expect refusal_for(crew, "ann", "oven", :unlocked) is none
+}
+
+test "a lock that arrives early stops a restoration of its circuit, and nothing else" {
+  var ann = Register.new()
+  write(edit ann, "ann", :isolated)
+  bob = holding([write(edit ann, "ann", :locked)])
+  expect refusal_for(bob, each("ann", "bob"), "oven", :restored) == :locked(["ann"])
+  expect refusal_for(bob, "bob", "lights", :restored) is none
+  expect refusal_for(bob, "bob", "oven", :isolated) is none
+}

@@ -2,7 +2,7 @@
 // it.
 import ./history { DeviceName, History, ReportId }
 import ./journal
-import ./locks { Locks, locks_in }
+import ./locks { Locks, Refusal, locks_in, refusal_for }
 import ./register { News, Register }
 import ./report { Action, Report }
 import ./status { Status, shows_isolation, status_of }
@@ -132,6 +132,7 @@ pub fn Node.locks(self) -> Locks {
 
 // Records an electrician's report, and tells the peers. Returning it confirms that it's saved.
 pub fn Node.record(edit self, circuit: Str, action: Action, clock: Moment) -> Report {
+  spec is_refused = refusal_for(old @register, old @name, circuit, action) is not none
   claim before Radio.send(_, message) {
     last journal.save(saved) returned _ and identical(saved, message.news)
   }
@@ -142,7 +143,7 @@ pub fn Node.record(edit self, circuit: Str, action: Action, clock: Moment) -> Re
       and identical(saved.reports[0], result)
   }
 
-  claim if succeeds { @register.reports.has(result.id) } else { @is_stopped }
+  claim if succeeds { @register.reports.has(result.id) } else { @is_stopped or is_refused }
 
   claim if succeeds {
     last journal.save(saved) returned _ and gains_only(old @register, @register, saved)
@@ -171,10 +172,12 @@ pub fn Node.record(edit self, circuit: Str, action: Action, clock: Moment) -> Re
     }
   }
 
-  // A report is refused exactly when this save or an earlier one has failed.
-  claim fails == (old @is_stopped or journal.save failed _)
+  // It fails exactly when the rules for locks refuse it, or this save or an earlier one has failed.
+  claim fails == (old @is_stopped or is_refused or journal.save failed _)
+  claim if is_refused { journal.save never called }
 
   if @is_stopped { fail Stopped {} }
+  if refusal_for(@register, @name, circuit, action) is some(refusal) { fail refusal }
   report = @register.draft(@name, circuit, action, clock)
   news = News { reports: [report], known: @register.known }
   @learn(news)

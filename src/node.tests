@@ -106,3 +106,10 @@ test "the number of an unconfirmed report is used again only if that report wasn
   ann = start_ann()
   expect ann.record("oven", :isolated, now).id.number == next_number
 }
+
+test "a refusal saves nothing, sends nothing and uses no number" {
+  var ann = start_ann()
+  expect ann.record("oven", :locked, now) fails Refusal.possibly_live
+  expect Radio.heard.is_empty() and Storage.append.calls.is_empty()
+  expect ann.record("oven", :isolated, now).id.number == 1
+}

@@ -2,7 +2,8 @@
 import time
 import unicode
 import /src/history { DeviceName }
-import /src/locks { Lock, Locks }
+import /src/locks { Lock, Locks, Refusal }
+import /src/report { Action }
 import /src/status { Status }
 import ./scenario { Expected, Scenario, Step }
 import ./world { Violation, World }
@@ -30,14 +31,7 @@ fn take_step(edit world: World, step: Step, say: fn(Str)) {
   now = world.network.now
   match step {
     :record(device, circuit, action) => {
-      was_up = world.is_up(device)
-      outcome = match world.record(device, circuit, action) {
-        some(report) =>
-          "saved as {report.id.label()}, at {time.time_of_day(report.clock)} by its clock"
-        none if was_up => "not confirmed, as the power failed during the save"
-        none => "not saved, as the device is down"
-      }
-
+      outcome = record(edit world, device, circuit, action)
       say(stamped(now, "{device} reports {circuit} {action.name}: {outcome}"))
     }
     :wait(seconds) => for _ in 0..seconds {
@@ -105,6 +99,20 @@ fn take_step(edit world: World, step: Step, say: fn(Str)) {
   }
 }
 
+// Returns what came of it.
+fn record(edit world: World, device: Str, circuit: Str, action: Action) -> Text {
+  was_up = world.is_up(device)
+  confirmed = world.record(device, circuit, action) catch refusal {
+    return "refused, as {describe_refusal(refusal, device, world.crew)}"
+  }
+
+  match confirmed {
+    some(report) => "saved as {report.id.label()}, at {time.time_of_day(report.clock)} by its clock"
+    none if was_up => "not confirmed, as the power failed during the save"
+    none => "not saved, as the device is down"
+  }
+}
+
 fn stamped(second: Int, text: Str) -> Text { "{"{second}s".pad_start(5)}  {text}" }
 
 fn meets(shown: Status, expected: Expected) -> Bool {
@@ -144,6 +152,15 @@ fn describe_locks(locks: Locks, circuit: Str, crew: [DeviceName]) -> Text {
   if locks.is_empty() { return "" }
   owners = crew.filter(owner => locks.has(Lock { circuit, owner }))
   if owners.is_empty() { "" } else { ", locked by {owners.join(", ")}" }
+}
+
+fn describe_refusal(refusal: Refusal, device: Str, crew: [DeviceName]) -> Text {
+  match refusal {
+    :already_locked => "it's already locked by {device}"
+    :possibly_live => "it's possibly live"
+    :not_locked => "it isn't locked by {device}"
+    :locked(owners) => "it's locked by {crew.filter(name => owners.has(name)).join(", ")}"
+  }
 }
 
 fn describe_violation(violation: Violation) -> Text {

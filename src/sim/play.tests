@@ -60,6 +60,20 @@ test "devices share a row only if they have the same locks, which are in the cre
   expect story.contains(rows)
 }
 
+test "a refusal is told, and leaves a pending power cut for the next save" {
+  steps = "isolate ann oven\nwait 1\nlock cy oven\nwait 1\nlock bob oven\ncrash bob saving 100\n"
+  story = story_of("{steps}lock bob oven\nrestore bob oven\nunlock ann oven\nunlock bob oven")
+  lines = """
+       2s  bob reports oven locked: refused, as it's already locked by bob
+       2s  bob reports oven restored: refused, as it's locked by bob, cy
+       2s  ann reports oven unlocked: refused, as it isn't locked by ann
+       2s  bob reports oven unlocked: not confirmed, as the power failed during the save
+
+    """
+  expect story.contains(lines) and story.contains("(ann#1), locked by cy  on every device")
+  expect story_of("lock ann oven").contains("locked: refused, as it's possibly live\n")
+}
+
 test "a wrong clock is on its device's reports, even after `settle`" {
   story = story_of("clock ann -3600\nsettle\nisolate ann oven\nisolate bob oven")
   expect story.contains("ann#1, at 07:00:07") and story.contains("bob#1, at 08:00:07")

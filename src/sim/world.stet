@@ -3,8 +3,8 @@
 import bitset { BitSet }
 import /src/history { DeviceName }
 import /src/journal { Damaged, Storage, WriteFailed }
-import /src/locks { Locks }
-import /src/node { Message, Node, Radio }
+import /src/locks { Locks, Refusal }
+import /src/node { Message, Node, Radio, Stopped }
 import /src/report { Action, Circuit, Report }
 import /src/status { Status }
 import ./audit { Audit }
@@ -88,7 +88,8 @@ pub fn World.locks(self, name: Str) -> Locks {
   node.locks()
 }
 
-// Returns none if the device is down, or goes down before it confirms the report.
+// Returns none if the device is down, or goes down before it confirms the report. Fails if the
+// device refuses it.
 pub fn World.record(edit self, name: Str, circuit: Str, action: Action) -> Report? {
   clock = start_time + 1s * @network.now + @devices[name].clock_error
   edit device = @devices[name]
@@ -97,7 +98,7 @@ pub fn World.record(edit self, name: Str, circuit: Str, action: Action) -> Repor
 
   var outbox = Outbox {}
   report: Report? = with Storage = edit device.disk, Radio = edit outbox {
-    node.record(circuit, action, clock) catch _ { none }
+    node.record(circuit, action, clock) catch Stopped(_) { none }
   }
 
   if report is not none or is_kept_anyway { @audit.note_report(name, circuit, action, clock) }
