@@ -1,6 +1,6 @@
 // The rules for personal locks.
 import ./history { DeviceName, ReportId }
-import ./register { Register }
+import ./register { Register, Word }
 import ./report { Action, Circuit }
 import ./status { status_of }
 
@@ -103,4 +103,26 @@ fn owners_of(register: Register, circuit: Str) -> List<DeviceName> {
   }
 
   owners
+}
+
+// Returns the word that the device lacks for anyone's locks, since it may have to pass that on.
+pub fn awaited_word(register: Register, peers: [DeviceName]) -> List<Word> {
+  claim every id, report in register.reports {
+    every peer in peers {
+      word = Word { lock: id, from: peer }
+      if has_lock(register, report.circuit, id) and peer != id.author {
+        register.word.has(word) or result.has(word)
+      }
+    }
+  }
+
+  var awaited = List<Word>()
+  for _, id in locks_in(register) {
+    for peer in peers {
+      word = Word { lock: id, from: peer }
+      if peer != id.author and not register.word.has(word) { awaited.push(word) }
+    }
+  }
+
+  awaited
 }

@@ -2,8 +2,8 @@
 // it.
 import ./history { DeviceName, History, ReportId }
 import ./journal
-import ./locks { Locks, Refusal, locks_in, refusal_for }
-import ./register { News, Register }
+import ./locks { Locks, Refusal, awaited_word, locks_in, refusal_for }
+import ./register { News, Register, Word }
 import ./report { Action, Report }
 import ./status { Status, shows_isolation, status_of }
 
@@ -15,8 +15,8 @@ pub port Radio {
 // Every message says which reports its sender knows of, so that doubt spreads as reports do.
 pub data Message { news: News, request: Request? = none }
 
-// Asks for any reports but these.
-pub data Request { from: DeviceName, held: History }
+// Asks for any reports but those that are held, and for the word that's awaited.
+pub data Request { from: DeviceName, held: History, awaited: List<Word> = [] }
 
 pub data Stopped {}
 
@@ -74,7 +74,14 @@ pub spec fn is_replay_of(register: Register, entries: [News]) -> Bool {
     register.known.has(id) == any news in entries { news.reveals(id) }
   }
 
-  (every news in entries { has_learned(register, news) }) and holds_no_others and knows_just_those
+  has_no_other_word = every word in register.word {
+    any news in entries { news.has_word(word) }
+  }
+
+  (every news in entries { has_learned(register, news) })
+    and holds_no_others
+    and knows_just_those
+    and has_no_other_word
 }
 
 pub spec fn has_learned(register: Register, news: News) -> Bool {
@@ -83,7 +90,11 @@ pub spec fn has_learned(register: Register, news: News) -> Bool {
     if news.known.has(id) { register.known.has(id) }
   }
 
-  holds_its_reports and knows_what_it_knew
+  has_its_word = every word: Word {
+    if news.has_word(word) { register.word.has(word) }
+  }
+
+  holds_its_reports and knows_what_it_knew and has_its_word
 }
 
 pub spec fn keeps_all(earlier: Register, later: Register) -> Bool {
@@ -95,7 +106,7 @@ pub spec fn keeps_all(earlier: Register, later: Register) -> Bool {
     if earlier.known.has(id) { later.known.has(id) }
   }
 
-  keeps_reports and keeps_knowledge
+  keeps_reports and keeps_knowledge and every word in earlier.word { later.word.has(word) }
 }
 
 // Whatever the later register has that the earlier one didn't came from this news, unchanged.
@@ -108,7 +119,16 @@ pub spec fn gains_only(earlier: Register, later: Register, news: News) -> Bool {
     if later.known.has(id) { earlier.known.has(id) or news.reveals(id) }
   }
 
-  holds_no_others and knows_no_others
+  has_no_other_word = every word in later.word { earlier.word.has(word) or news.has_word(word) }
+  holds_no_others and knows_no_others and has_no_other_word
+}
+
+// The news has just the awaited word that's this device's own, or that it has been told.
+pub spec fn gives_word(news: News, request: Request, name: Str, register: Register) -> Bool {
+  every word: Word {
+    is_own = word.from == name and register.reports.has(word.lock)
+    news.has_word(word) == (request.awaited.has(word) and (is_own or register.word.has(word)))
+  }
 }
 
 // One message has been sent to each of these devices, and no others.
@@ -141,6 +161,7 @@ pub fn Node.record(edit self, circuit: Str, action: Action, clock: Moment) -> Re
     last journal.save(saved) returned _
       and saved.reports.size == 1
       and identical(saved.reports[0], result)
+      and saved.word is none
   }
 
   claim if succeeds { @register.reports.has(result.id) } else { @is_stopped or is_refused }
@@ -190,17 +211,20 @@ pub fn Node.ask_peers(self) {
   claim fails == @is_stopped
   claim if succeeds { has_told_each(@peers) } else { Radio.send never called }
 
-  // It asks for all but the reports that it holds, and says which ones it knows of.
+  // It asks for all but the reports that it holds and for the word that it lacks, and says which
+  // reports it knows of.
   claim before Radio.send(_, message) {
     message.request is some(request)
       and request.from == @name
       and identical(request.held, @register.held)
+      and request.awaited == awaited_word(@register, @peers)
       and identical(message.news.known, @register.known)
       and message.news.reports.is_empty()
+      and message.news.word is none
   }
 
   if @is_stopped { fail Stopped {} }
-  request = Request { from: @name, held: @register.held }
+  request = Request { from: @name, held: @register.held, awaited: awaited_word(@register, @peers) }
   message = Message { news: News { known: @register.known }, request }
   for peer in @peers { Radio.send(peer, message) }
 }
@@ -215,10 +239,12 @@ pub fn Node.receive(edit self, message: Message) {
   claim fails == (old @is_stopped or journal.save failed _)
   claim before Radio.send(_, _) { journal.save never called or journal.save returned _ }
 
-  // It answers once, exactly when it's asked by a peer that lacks one of its reports.
+  // It answers once, exactly when it's asked by a peer that lacks one of its reports, or awaits
+  // word that it can give.
   claim if succeeds {
     is_owed = message.request is some(request)
-      and any id, _ in @register.reports { not request.held.has(id) }
+      and ((any id, _ in @register.reports { not request.held.has(id) })
+        or any word in request.awaited { @register.vouches_for(@name, word) })
     Radio.send.calls.size == if is_owed { 1 } else { 0 }
   } else {
     Radio.send never called
@@ -229,6 +255,7 @@ pub fn Node.receive(edit self, message: Message) {
     message.request is some(request)
       and to == request.from
       and answer.news.catches_up(request.held, @register)
+      and gives_word(answer.news, request, @name, @register)
       and answer.request is none
   }
 
@@ -236,8 +263,14 @@ pub fn Node.receive(edit self, message: Message) {
   if not @register.covers(message.news) { @learn(message.news) }
 
   request = message.request else return
-  answer = @register.news_for(request.held)
-  if not answer.reports.is_empty() { Radio.send(request.from, Message { news: answer }) }
+  var answer = @register.news_for(request.held)
+
+  // Word only goes out with all that this device knows of. So whoever gets it also learns of any
+  // restoration that was made before the lock arrived.
+  given = request.awaited.filter(word => @register.vouches_for(@name, word))
+  if answer.reports.is_empty() and given.is_empty() { return }
+  if not given.is_empty() { answer.word = given }
+  Radio.send(request.from, Message { news: answer })
 }
 
 // Word of a missing report is saved too, or a restart would bring back an isolation that it

@@ -113,3 +113,41 @@ test "a refusal saves nothing, sends nothing and uses no number" {
   expect Radio.heard.is_empty() and Storage.append.calls.is_empty()
   expect ann.record("oven", :isolated, now).id.number == 1
 }
+
+test "word is asked for until it's in, even after a restart, and is no use for a later lock" {
+  var ann = start_ann()
+  _ = ann.record("oven", :isolated, now)
+  first = ann.record("oven", :locked, now).id
+  message = Message { news: News { word: [Word { lock: first, from: "bob" }] } }
+  ann.receive(message)
+  ann.receive(message)
+  expect Storage.append.calls.size == 3
+
+  ann = start_ann()
+  ann.ask_peers()
+  expect Radio.heard.last()?.1.request?.awaited == [Word { lock: first, from: "cy" }]
+
+  _ = ann.record("oven", :unlocked, now)
+  second = ann.record("oven", :locked, now).id
+  ann.ask_peers()
+  expect Radio.heard.last()?.1.request?.awaited
+    == ann.peers.map(from => Word { lock: second, from })
+}
+
+test "a device gives its own word only for a lock that it holds, and passes on what it was told" {
+  var ann = start_ann(), bob = Register.new()
+  held = write(edit bob, "bob", :locked)
+  unheld = write(edit bob, "bob", :locked, "lights")
+  (own, told) = (Word { lock: held.id, from: "ann" }, Word { lock: unheld.id, from: "cy" })
+  ann.receive(Message { news: News { reports: [held], known: bob.known, word: [told] } })
+
+  lacked: List<Word> = [Word { lock: held.id, from: "cy" }, Word { lock: unheld.id, from: "ann" }]
+  for awaited in [lacked + [own, told], lacked] {
+    ann.receive(Message {
+      news: News {},
+      request: Request { from: "bob", held: bob.held, awaited },
+    })
+  }
+
+  expect Radio.heard == [("bob", Message { news: News { known: bob.known, word: [own, told] } })]
+}

@@ -1,16 +1,29 @@
 // One device's copy of the register: the reports that it holds, and those that it only knows of.
 import json { Json }
-import ./history { History, ReportId }
+import ./history { DeviceName, History, ReportId }
 import ./report { Action, Report }
+
+// Word that a device has saved one lock.
+pub data Word { lock: ReportId, from: DeviceName }
 
 // Something for a register to learn. Merging news is the only way in which a register changes.
 pub data News {
   reports: List<Report> = [],
   // Reports that exist, whether or not they're enclosed.
   known: History = History.new(),
+  // This is optional so that it takes no bytes in an entry that has no word.
+  word: List<Word>? = none,
 }
 
 pub News is Json
+
+pub spec fn News.has_word(self, word: Word) -> Bool { @word is some(all) and all.has(word) }
+
+pub fn News.all_word(self) -> [Word] {
+  claim every word: Word { result.has(word) == @has_word(word) }
+
+  @word else []
+}
 
 // News reveals that a report exists by naming it, enclosing it, or enclosing one that had seen it.
 pub spec fn News.reveals(self, id: ReportId) -> Bool {
@@ -21,6 +34,8 @@ pub type Register {
   pub readonly reports: Map<ReportId, Report> = Map(),
   pub readonly held: History = History.new(),
   pub readonly known: History = History.new(),
+  // What it has been told of other devices. Its own word for a lock is just that it holds it.
+  pub readonly word: Set<Word> = Set(),
 }
   claim every id: ReportId { @held.has(id) == @reports.has(id) }
   claim every id, report in @reports { report.id == id and @known.has(id) }
@@ -31,7 +46,7 @@ pub type Register {
   }
 
 pub fn Register.new() -> Register {
-  claim result.reports.is_empty()
+  claim result.reports.is_empty() and result.word.is_empty()
   claim every id: ReportId { not result.known.has(id) }
 
   Register {}
@@ -68,7 +83,7 @@ pub spec fn News.catches_up(self, peer_holds: History, register: Register) -> Bo
 
 // Returns what a peer that holds these reports needs in order to catch up with this register.
 pub fn Register.news_for(self, peer_holds: History) -> News {
-  claim result.catches_up(peer_holds, self)
+  claim result.catches_up(peer_holds, self) and result.word is none
 
   var reports = List<Report>()
   for id, report in @reports {
@@ -78,9 +93,16 @@ pub fn Register.news_for(self, peer_holds: History) -> News {
   News { reports, known: @known }
 }
 
+// The register's device, which has this name, can give this word or pass it on.
+pub fn Register.vouches_for(self, name: Str, word: Word) -> Bool {
+  @word.has(word) or (word.from == name and @reports.has(word.lock))
+}
+
 // Returns whether the register already holds or knows of all that's in the news.
 pub fn Register.covers(self, news: News) -> Bool {
-  @known.has_all(news.known) and news.reports.all(report => @reports.has(report.id))
+  @known.has_all(news.known)
+    and news.reports.all(report => @reports.has(report.id))
+    and news.all_word().all(word => @word.has(word))
 }
 
 pub fn Register.merge(edit self, news: News) {
@@ -94,13 +116,17 @@ pub fn Register.merge(edit self, news: News) {
   }
 
   claim every id: ReportId { @known.has(id) == ((old @known).has(id) or news.reveals(id)) }
+  claim every word: Word {
+    @word.has(word) == ((old @word).has(word) or news.has_word(word))
+  }
 
   @known.add_all(news.known)
   for report in news.reports { @hold(report) }
+  @word.extend(news.all_word())
 }
 
 fn Register.hold(edit self, report: Report) {
-  claim @reports.has(report.id)
+  claim @reports.has(report.id) and identical(@word, old @word)
   claim every id, kept in old @reports { @reports.has(id) and identical(@reports[id], kept) }
   claim every id, kept in @reports { (old @reports).has(id) or identical(kept, report) }
   claim every id: ReportId {

@@ -1,3 +1,4 @@
+import /src/locks { awaited_word }
 import /src/report { Action }
 import ./device { PowerCut }
 
@@ -31,8 +32,17 @@ test "after any moves, a crew settles, and each device has every confirmed repor
 
   settle(edit team)
   expect Set.of(confirmed).size == confirmed.size
+  anns = team.devices["ann"].node.register
   for _, device in team.devices {
-    expect device.node.register == team.devices["ann"].node.register
-    expect confirmed.all(id => device.node.register.reports.has(id))
+    register = device.node.register
+    expect (register.reports, register.held, register.known)
+      == (anns.reports, anns.held, anns.known)
+    expect confirmed.all(id => register.reports.has(id))
+  }
+
+  // Now that they all hold every lock, one more round brings word of that.
+  settle(edit team)
+  for _, device in team.devices {
+    expect awaited_word(device.node.register, device.node.peers).is_empty()
   }
 }

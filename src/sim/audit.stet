@@ -4,6 +4,7 @@
 import bitset { BitSet }
 import /src/history { DeviceName, History, ReportId }
 import /src/locks { Lock, Locks }
+import /src/register { News, Register, Word }
 import /src/report { Action, Circuit, Report }
 import /src/status { Status }
 
@@ -18,7 +19,12 @@ type Fact {
   checked_history: History? = none,
 }
 
-type Account { written: Int = 0, held: BitSet = BitSet.new(), known: BitSet = BitSet.new() }
+type Account {
+  written: Int = 0,
+  held: BitSet = BitSet.new(),
+  known: BitSet = BitSet.new(),
+  word: Set<Word> = Set(),
+}
 
 pub type Audit {
   facts: List<Fact> = [],
@@ -34,6 +40,9 @@ pub fn Audit.new(crew: [DeviceName]) -> Audit {
 }
 
 pub fn Audit.report_count(self) -> Size { @facts.size }
+
+// The first of these is always a lock.
+pub fn Audit.has_seen_a_lock(self) -> Bool { not @locks_and_unlocks.is_empty() }
 
 pub fn Audit.known_to(self, name: Str) -> BitSet { @accounts[name].known }
 
@@ -55,11 +64,11 @@ pub fn Audit.note_report(edit self, name: Str, circuit: Str, action: Action, clo
 }
 
 // Notes that a device has taken in a message. Returns whether it should have learned anything.
-pub fn Audit.note_message(edit self, name: Str, reports: [Report], sender_knew: BitSet) -> Bool {
+pub fn Audit.note_message(edit self, name: Str, news: News, sender_knew: BitSet) -> Bool {
   edit account = @accounts[name]
   var has_learned = not account.known.has_all(sender_knew)
   account.known.add_all(sender_knew)
-  for report in reports {
+  for report in news.reports {
     // A report that was never saved is left out, so the device will be found to hold too many.
     position = @positions.get(report.id) else {
       has_learned = true
@@ -67,6 +76,12 @@ pub fn Audit.note_message(edit self, name: Str, reports: [Report], sender_knew: 
     }
 
     if account.held.add(position) { has_learned = true }
+  }
+
+  if news.word is some(told) {
+    for word in told {
+      if account.word.add(word) { has_learned = true }
+    }
   }
 
   has_learned
@@ -104,10 +119,22 @@ pub fn Audit.expected_locks(self, name: Str) -> Locks {
   on
 }
 
-// Returns whether these are exactly the reports that have reached the device's disk.
-pub fn Audit.has_saved(self, name: Str, reports: Map<ReportId, Report>) -> Bool {
-  held = @accounts[name].held
-  reports.size == held.count() and held.iter().all(position => {
+// Returns whether any lock that the device has is still without some other device's word.
+pub fn Audit.lacks_word(self, name: Str) -> Bool {
+  @expected_locks(name).any((_, id) => not @yet_to_answer(name, id).is_empty())
+}
+
+fn Audit.yet_to_answer(self, name: Str, lock: ReportId) -> List<DeviceName> {
+  others = @accounts.keys().filter(other => other != name and other != lock.author)
+  others.filter(from => not @accounts[name].word.has(Word { lock, from }))
+}
+
+// Returns whether the register has exactly the reports and word that have reached the device's
+// disk.
+pub fn Audit.has_saved(self, name: Str, register: Register) -> Bool {
+  Account { held, word, .. } = @accounts[name]
+  reports = register.reports
+  register.word == word and reports.size == held.count() and held.iter().all(position => {
     fact = @facts[position]
     reports.get(fact.id) is some(report)
       and report.circuit == fact.circuit

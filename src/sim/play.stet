@@ -168,9 +168,10 @@ fn describe_violation(violation: Violation) -> Text {
     :wrong_status(device, circuit, shown, expected) => {
       "{device} shows {circuit} as {describe(shown)}, but should show {describe(expected)}"
     }
-    :wrong_reports(device) => "{device} doesn't hold exactly the reports that it saved"
+    :wrong_reports(device) => "{device} doesn't hold exactly the reports and word that it saved"
     :wrong_locks(device) => "{device} doesn't show exactly the locks that it should"
     :damaged_journal(device) => "{device} can't read its own journal"
     :not_caught_up(device) => "{device} still lacks reports, though messages flow again"
+    :lacks_word(device) => "{device} still lacks word of a lock, though messages flow again"
   }
 }

@@ -14,6 +14,9 @@ import ./network { Network, Packet }
 // Every device asks its peers for news at each multiple of this many seconds.
 const request_period = 5
 
+// Once a lock has been saved, settling takes this many seconds, so that word of it can come back.
+const settling_with_locks = 20
+
 // At the start, a clock that's right says 08:00.
 const start_time = Moment.epoch() + 8h
 
@@ -40,6 +43,7 @@ pub type Violation =
   | wrong_locks(device: DeviceName)
   | damaged_journal(device: DeviceName)
   | not_caught_up(device: DeviceName)
+  | lacks_word(device: DeviceName)
 
 // How many statuses have been audited, and how many of those were of each telling kind.
 pub data Checks { total: Int = 0, isolated: Int = 0, concurrent: Int = 0, missing: Int = 0 }
@@ -169,7 +173,8 @@ pub fn World.wait(edit self, seconds: Int) {
   }
 }
 
-// Ends every fault, and waits just long enough for the backlog, one request and its answer.
+// Ends every fault. With no locks, it waits just long enough for the backlog, one request and its
+// answer.
 pub fn World.settle(edit self) {
   @network.heal()
   for name in copy @crew {
@@ -177,7 +182,7 @@ pub fn World.settle(edit self) {
     @restart(name)
   }
 
-  @wait(request_period + 2)
+  @wait(if @audit.has_seen_a_lock() { settling_with_locks } else { request_period + 2 })
 
   // Devices that hold every report and pass the audit all show the same.
   for name in copy @crew {
@@ -186,6 +191,8 @@ pub fn World.settle(edit self) {
     if @devices[name].node?.register.reports.size != @audit.report_count() {
       @note_violation(:not_caught_up(name))
     }
+
+    if @audit.lacks_word(name) { @note_violation(:lacks_word(name)) }
   }
 }
 
@@ -211,7 +218,7 @@ fn World.deliver(edit self, packet: Packet<Parcel>) {
   }
 
   is_kept = not node.is_stopped or is_kept_anyway
-  has_learned = is_kept and @audit.note_message(packet.to, message.news.reports, sender_knew)
+  has_learned = is_kept and @audit.note_message(packet.to, message.news, sender_knew)
   @finish_call(packet.to, outbox)
   if has_learned { @check(packet.to) }
 }
@@ -231,9 +238,7 @@ fn World.finish_call(edit self, name: Str, take outbox: Outbox) {
 
 fn World.check(edit self, name: Str) {
   node = @devices[name].node else return
-  if not @audit.has_saved(name, node.register.reports) {
-    return @note_violation(:wrong_reports(name))
-  }
+  if not @audit.has_saved(name, node.register) { return @note_violation(:wrong_reports(name)) }
 
   for circuit in @circuits {
     shown = node.status(circuit)
@@ -251,7 +256,7 @@ fn World.check(edit self, name: Str) {
 fn World.check_disk(edit self, name: Str) {
   var disk = SimulatedDisk { contents: @devices[name].disk.contents }
   spare = start_from(edit disk, name, []) catch _ { return @note_violation(:damaged_journal(name)) }
-  if not @audit.has_saved(name, spare.register.reports) { @note_violation(:wrong_reports(name)) }
+  if not @audit.has_saved(name, spare.register) { @note_violation(:wrong_reports(name)) }
   @check_histories(name, spare)
 }
 

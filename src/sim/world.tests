@@ -106,6 +106,38 @@ test "devices come to agree on a network that stays bad" {
   expect world.all_show(:isolated(report.id))
 }
 
+// Ann has isolated the oven and locked it, and every device has word of that from the others.
+fn locked_by_ann() -> World {
+  var world = three_devices()
+  world.must_record("ann", :isolated)
+  world.must_record("ann", :locked)
+  world.settle()
+  world
+}
+
+test "settling takes 20 seconds once a lock has been saved, even if it's unconfirmed or off" {
+  var world = three_devices()
+  expect world.record("ann", "oven", :locked) fails :possibly_live
+  world.must_record("ann", :isolated)
+  (kept, seconds) = each((99, 7), (100, 20))
+  world.crash_during_save("ann", kept)
+  expect world.record("ann", "oven", :locked) is none
+  world.settle()
+  expect world.network.now == seconds and world.violation is none
+
+  world = locked_by_ann()
+  world.must_record("ann", :unlocked)
+  world.settle()
+  expect world.network.now == 40 and world.violation is none
+}
+
+test "once word is in, devices only send their requests" {
+  var world = locked_by_ann()
+  sent = world.network.traffic.sent
+  world.wait(request_period)
+  expect world.network.traffic.sent == sent + 6
+}
+
 // The tests below sabotage a device, to show that the audit would notice a faulty one.
 
 test "the audit notices a saved report that's lost in a crash" {
@@ -198,4 +230,22 @@ test "the audit notices a device that never catches up" {
   world.devices["bob"].node = with Storage = SimulatedDisk {} { Node.start("bob", []) }
   world.settle()
   expect world.violation == :not_caught_up("bob")
+}
+
+test "the audit notices word that's lost in a crash" {
+  var world = locked_by_ann()
+  edit disk = world.devices["ann"].disk
+  disk.contents = disk.contents.replace(`"from":"cy"`, `"from":"bob"`)
+  if each(true, false) { world.crash("ann") }
+  world.settle()
+  expect world.violation == :wrong_reports("ann")
+}
+
+test "the audit notices a lock that never gets word" {
+  var world = three_devices()
+  world.devices["ann"].node = with Storage = SimulatedDisk {} { Node.start("ann", ["bob"]) }
+  world.must_record("ann", :isolated)
+  world.must_record("ann", :locked)
+  world.settle()
+  expect world.violation == :lacks_word("ann")
 }
