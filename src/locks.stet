@@ -2,7 +2,7 @@
 import ./history { DeviceName, ReportId }
 import ./register { Register, Word }
 import ./report { Action, Circuit }
-import ./status { status_of }
+import ./status { shows_isolation, status_of }
 
 pub data Lock { circuit: Circuit, owner: DeviceName }
 
@@ -125,4 +125,35 @@ pub fn awaited_word(register: Register, peers: [DeviceName]) -> List<Word> {
   }
 
   awaited
+}
+
+pub type Safety = no_lock | possibly_live | waiting(peers: List<DeviceName>) | safe(lock: ReportId)
+
+// The device shows the circuit as isolated, has this lock on it, and has word of it from each peer.
+pub spec fn is_safe(register: Register, peers: [DeviceName], circuit: Str, lock: ReportId) -> Bool {
+  has_lock(register, circuit, lock)
+    and (any id, _ in register.reports { shows_isolation(register, circuit, id) })
+    and every from in peers { register.word.has(Word { lock, from }) }
+}
+
+// Returns whether it's safe for the owner of this register's device to work on the circuit.
+pub fn safety_of(register: Register, owner: Str, peers: [DeviceName], circuit: Str) -> Safety {
+  claim if result is :safe(lock) {
+    lock.author == owner and is_safe(register, peers, circuit, lock)
+  }
+
+  claim every lock: ReportId {
+    if lock.author == owner and is_safe(register, peers, circuit, lock) { result == :safe(lock) }
+  }
+
+  // The reason why it isn't safe is the first that applies.
+  claim (result is :no_lock) == not is_locked_by(register, circuit, owner)
+  claim if result is not :no_lock {
+    (result is :possibly_live) == (status_of(register, circuit) is not :isolated(_))
+  }
+
+  lock = locks_in(register).get(Lock { circuit, owner }) else return :no_lock
+  if status_of(register, circuit) is not :isolated(_) { return :possibly_live }
+  silent = peers.filter(from => not register.word.has(Word { lock, from }))
+  if silent.is_empty() { :safe(lock) } else { :waiting(silent) }
 }

@@ -1,4 +1,5 @@
 import ./helpers { holding, write }
+import ./register { News }
 import ./report { Action }
 
 const anns = Lock { circuit: "oven", owner: "ann" }
@@ -47,4 +48,28 @@ test "a lock that arrives early stops a restoration of its circuit, and nothing 
   expect refusal_for(bob, each("ann", "bob"), "oven", :restored) == :locked(["ann"])
   expect refusal_for(bob, "bob", "lights", :restored) is none
   expect refusal_for(bob, "bob", "oven", :isolated) is none
+}
+
+fn safety_for_ann(register: Register) -> Safety {
+  safety_of(register, "ann", ["cy", "bob"], "oven")
+}
+
+test "it's safe with a lock, an isolation and each peer's word for that very lock" {
+  var ann = Register.new()
+  write(edit ann, "ann", :isolated)
+  write(edit ann, "bob", :locked)
+  expect safety_for_ann(ann) == :no_lock
+
+  lock = write(edit ann, "ann", :locked).id
+  expect safety_for_ann(ann) == :waiting(["cy", "bob"])
+  ann.merge(News { word: [Word { lock, from: "cy" }] })
+  expect safety_for_ann(ann) == :waiting(["bob"])
+  ann.merge(News { word: [Word { lock, from: "bob" }] })
+  expect safety_for_ann(ann) == :safe(lock)
+
+  write(edit ann, "ann", :unlocked)
+  write(edit ann, "ann", :locked)
+  expect safety_for_ann(ann) == :waiting(["cy", "bob"])
+  write(edit ann, "bob", :restored)
+  expect safety_for_ann(ann) == :possibly_live
 }

@@ -2,7 +2,7 @@
 // it.
 import ./history { DeviceName, History, ReportId }
 import ./journal
-import ./locks { Locks, Refusal, awaited_word, locks_in, refusal_for }
+import ./locks { Locks, Refusal, Safety, awaited_word, locks_in, refusal_for, safety_of }
 import ./register { News, Register, Word }
 import ./report { Action, Report }
 import ./status { Status, shows_isolation, status_of }
@@ -148,6 +148,12 @@ pub fn Node.locks(self) -> Locks {
   claim if @is_stopped { result.is_empty() } else { identical(result, locks_in(@register)) }
 
   if @is_stopped { Locks() } else { locks_in(@register) }
+}
+
+pub fn Node.safety(self, circuit: Str) -> Safety {
+  claim result == if @is_stopped { :no_lock } else { safety_of(@register, @name, @peers, circuit) }
+
+  if @is_stopped { :no_lock } else { safety_of(@register, @name, @peers, circuit) }
 }
 
 // Records an electrician's report, and tells the peers. Returning it confirms that it's saved.

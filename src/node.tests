@@ -151,3 +151,14 @@ test "a device gives its own word only for a lock that it holds, and passes on w
 
   expect Radio.heard == [("bob", Message { news: News { known: bob.known, word: [own, told] } })]
 }
+
+test "a node whose save has failed shows no locks, and isn't safe" {
+  var ann = Node.start("ann", [])
+  _ = ann.record("oven", :isolated, now)
+  lock = ann.record("oven", :locked, now)
+  expect ann.safety("oven") == :safe(lock.id)
+
+  Storage.tear = 100
+  expect ann.record("oven", :unlocked, now) fails Stopped {}
+  expect ann.locks().is_empty() and ann.safety("oven") == :no_lock
+}

@@ -2,7 +2,7 @@
 import time
 import unicode
 import /src/history { DeviceName }
-import /src/locks { Lock, Locks, Refusal }
+import /src/locks { Lock, Locks, Refusal, Safety }
 import /src/report { Action }
 import /src/status { Status }
 import ./scenario { Expected, Scenario, Step }
@@ -88,11 +88,22 @@ fn take_step(edit world: World, step: Step, say: fn(Str)) {
       say(stamped(now, "all faults end, and messages flow again"))
       world.settle()
     }
-    :show => for line in display(world).lines() { say(line) }
+    :show => {
+      for line in display(world).lines() { say(line) }
+      for line in lock_lines(world) { say(line) }
+    }
     :expect_status(devices, circuit, expected) => for device in devices {
       shown = world.status(device, circuit)
       if not meets(shown, expected) {
         message = "{device} shows {circuit} as {describe(shown)}, which the script doesn't expect"
+        fail Failed { second: now, message }
+      }
+    }
+    :expect_safety(devices, circuit, is_safe) => for device in devices {
+      shown = world.safety(device, circuit)
+      if (shown is :safe(_)) != is_safe {
+        verdict = describe_safety(shown)
+        message = "{device} shows {circuit} as {verdict}, which the script doesn't expect"
         fail Failed { second: now, message }
       }
     }
@@ -141,6 +152,21 @@ fn display(world: World) -> Text {
   unicode.format_table(rows, [])
 }
 
+// Returns a line for each lock, as its owner's device sees it.
+fn lock_lines(world: World) -> List<Text> {
+  locks_by_device = Map.of(world.crew, device => (device, world.locks(device)))
+  var lines = List<Text>()
+  for circuit in world.circuits {
+    for owner, locks in locks_by_device {
+      if not locks.has(Lock { circuit, owner }) { continue }
+      verdict = describe_safety(world.safety(owner, circuit))
+      lines.push("       | {owner}'s lock on {circuit}: {verdict}")
+    }
+  }
+
+  lines
+}
+
 fn describe(status: Status) -> Text {
   match status {
     :isolated(id) => "ISOLATED ({id.label()})"
@@ -152,6 +178,15 @@ fn describe_locks(locks: Locks, circuit: Str, crew: [DeviceName]) -> Text {
   if locks.is_empty() { return "" }
   owners = crew.filter(owner => locks.has(Lock { circuit, owner }))
   if owners.is_empty() { "" } else { ", locked by {owners.join(", ")}" }
+}
+
+fn describe_safety(safety: Safety) -> Text {
+  match safety {
+    :no_lock => "NOT SAFE (no lock)"
+    :possibly_live => "NOT SAFE (possibly live)"
+    :waiting(peers) => "NOT SAFE (waiting for {peers.join(", ")})"
+    :safe(_) => "SAFE TO WORK"
+  }
 }
 
 fn describe_refusal(refusal: Refusal, device: Str, crew: [DeviceName]) -> Text {

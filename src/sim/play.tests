@@ -41,6 +41,22 @@ test "an expectation is met by its own status, and by no other" {
   }
 }
 
+test "`safe` is met by SAFE TO WORK alone, and `not_safe` by anything else" {
+  locked = "isolate ann oven\nlock ann oven"
+  (steps, shown) = each(
+    ("{locked}\nsettle", "SAFE TO WORK"),
+    ("{locked}\noffline cy\nwait 60", "NOT SAFE (waiting for cy)"),
+    ("{locked}\nrestore bob oven\nsettle", "NOT SAFE (possibly live)"),
+    ("{locked}\nsettle\ncrash ann", "NOT SAFE (no lock)"),
+    ("isolate bob oven\nlock bob oven\nsettle", "NOT SAFE (no lock)"),
+  )
+
+  (right, wrong) = if shown == "SAFE TO WORK" { ("safe", "not_safe") } else { ("not_safe", "safe") }
+  expect story_of("{steps}\nexpect ann oven {right}").contains("all faults end")
+  expect story_of("{steps}\nexpect ann oven {wrong}")
+    == "ann shows oven as {shown}, which the script doesn't expect"
+}
+
 test "one device that differs is enough to fail an expectation, and isn't hidden by `show`" {
   (odd, others) = each(("ann", "bob, cy"), ("bob", "ann, cy"), ("cy", "ann, bob"))
   steps = "isolate ann oven\nwait 1\nrestore {odd} oven\n"

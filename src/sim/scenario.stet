@@ -23,6 +23,7 @@ pub type Step =
   | settle
   | show
   | expect_status(devices: List<DeviceName>, circuit: Circuit, expected: Expected)
+  | expect_safety(devices: List<DeviceName>, circuit: Circuit, is_safe: Bool)
 
 pub type Expected = isolated | possibly_live(Doubt)
 
@@ -113,9 +114,8 @@ fn Scenario.parse_step(self, words: [Str]) -> Step {
     ["clock", name, error] => :set_clock_error(@device(name), clock_error(error))
     ["settle"] => :settle
     ["show"] => :show
-    ["expect", circuit, word] => :expect_status(@crew, @circuit(circuit), expected(word))
-    ["expect", name, circuit, word] =>
-      :expect_status([@device(name)], @circuit(circuit), expected(word))
+    ["expect", circuit, word] => @expectation(@crew, @circuit(circuit), word)
+    ["expect", name, circuit, word] => @expectation([@device(name)], @circuit(circuit), word)
     else => fail BadLine { message: "`{words.join(" ")}` isn't a step" }
   }
 }
@@ -130,11 +130,18 @@ fn Scenario.circuit(self, name: Str) -> Circuit {
   name
 }
 
-fn expected(word: Str) -> Expected {
-  if word == "isolated" { return :isolated }
+fn Scenario.expectation(self, devices: [DeviceName], circuit: Str, word: Str) -> Step {
+  if word is "safe" | "not_safe" { return :expect_safety(devices, circuit, word == "safe") }
+  if word == "isolated" { return :expect_status(devices, circuit, :isolated) }
+  if Doubt.from_name(word) is some(doubt) {
+    return :expect_status(devices, circuit, :possibly_live(doubt))
+  }
+
+  // A script with no locks has to print what it always did, even when it's refused.
+  has_locks = @steps.any(step => step is :record(_, _, :locked))
   doubts = Doubt.all.map(doubt => doubt.name).join(", ")
-  :possibly_live(Doubt.from_name(word)
-    else fail BadLine { message: "{word} isn't one of isolated, {doubts}" })
+  others = if has_locks { ", safe, not_safe" } else { "" }
+  fail BadLine { message: "{word} isn't one of isolated, {doubts}{others}" }
 }
 
 fn percent(word: Str) -> Percent { Percent(number(word, 0, 100)) }

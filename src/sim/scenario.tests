@@ -31,6 +31,8 @@ test "each kind of step is read" {
   expect step("restart ann") == :restart("ann")
   expect step("clock ann -60") == :set_clock_error("ann", -60)
   expect step("settle") == :settle
+  expect step("expect bob oven safe") == :expect_safety(["bob"], "oven", true)
+  expect step("expect oven not_safe") == :expect_safety(["ann", "bob"], "oven", false)
   expect step("expect oven isolated") == :expect_status(["ann", "bob"], "oven", :isolated)
   expect step("expect bob oven restored")
     == :expect_status(["bob"], "oven", :possibly_live(:restored))
@@ -50,6 +52,8 @@ test "a mistake is reported with its line" {
   expect error_for("{header}isolate ann") == "3: `isolate ann` isn't a step"
   expect error_for("{header}expect oven dead")
     .starts_with("3: dead isn't one of isolated, no_reports")
+  expect error_for("{header}expect oven dead").ends_with("device_down")
+  expect error_for("{header}lock ann oven\nexpect oven dead").ends_with("safe, not_safe")
 }
 
 // The ways in which people tell one socket from another.

@@ -3,7 +3,7 @@
 import bitset { BitSet }
 import /src/history { DeviceName }
 import /src/journal { Damaged, Storage, WriteFailed }
-import /src/locks { Locks, Refusal }
+import /src/locks { Locks, Refusal, Safety }
 import /src/node { Message, Node, Radio, Stopped }
 import /src/report { Action, Circuit, Report }
 import /src/status { Status }
@@ -90,6 +90,11 @@ pub fn World.status(self, name: Str, circuit: Str) -> Status {
 pub fn World.locks(self, name: Str) -> Locks {
   node = @devices[name].node else return Locks()
   node.locks()
+}
+
+pub fn World.safety(self, name: Str, circuit: Str) -> Safety {
+  node = @devices[name].node else return :no_lock
+  node.safety(circuit)
 }
 
 // Returns none if the device is down, or goes down before it confirms the report. Fails if the
