@@ -3,7 +3,7 @@
 // a History to compare it with its own account.
 import bitset { BitSet }
 import /src/history { DeviceName, History, ReportId }
-import /src/locks { Lock, Locks }
+import /src/locks { Lock, Locks, Safety }
 import /src/register { News, Register, Word }
 import /src/report { Action, Circuit, Report }
 import /src/status { Status }
@@ -117,6 +117,22 @@ pub fn Audit.expected_locks(self, name: Str) -> Locks {
   }
 
   on
+}
+
+// The lock has to be one of the device's own that it has on.
+pub fn Audit.expected_safety(self, name: Str, circuit: Str, lock: ReportId) -> Safety {
+  if @expected_status(name, circuit) is :possibly_live(_) { return :possibly_live }
+  silent = @yet_to_answer(name, lock)
+  if silent.is_empty() { :safe(lock) } else { :waiting(silent) }
+}
+
+// Returns whether every device has really saved the lock, and the isolation follows every
+// restoration of the circuit that any of them has saved. It goes by what happened, and not by
+// anyone's word.
+pub fn Audit.protects(self, circuit: Str, lock: ReportId, isolation: ReportId) -> Bool {
+  had_seen = @facts[@positions[isolation]].had_seen
+  @accounts.all((_, account) => account.held.has(@positions[lock]))
+    and @by_circuit[circuit].all(at => @facts[at].action != :restored or had_seen.has(at))
 }
 
 // Returns whether any lock that the device has is still without some other device's word.

@@ -205,6 +205,10 @@ fn describe_violation(violation: Violation) -> Text {
     }
     :wrong_reports(device) => "{device} doesn't hold exactly the reports and word that it saved"
     :wrong_locks(device) => "{device} doesn't show exactly the locks that it should"
+    :falsely_safe(device, circuit) => "{device} shows {circuit} as SAFE TO WORK, but it isn't"
+    :restored_while_safe(device, circuit, worker) => {
+      "{device} saved a restoration of {circuit}, while {worker} showed it as SAFE TO WORK"
+    }
     :damaged_journal(device) => "{device} can't read its own journal"
     :not_caught_up(device) => "{device} still lacks reports, though messages flow again"
     :lacks_word(device) => "{device} still lacks word of a lock, though messages flow again"

@@ -41,6 +41,8 @@ pub type Violation =
   | wrong_status(device: DeviceName, circuit: Circuit, shown: Status, expected: Status)
   | wrong_reports(device: DeviceName)
   | wrong_locks(device: DeviceName)
+  | falsely_safe(device: DeviceName, circuit: Circuit)
+  | restored_while_safe(device: DeviceName, circuit: Circuit, worker: DeviceName)
   | damaged_journal(device: DeviceName)
   | not_caught_up(device: DeviceName)
   | lacks_word(device: DeviceName)
@@ -101,6 +103,7 @@ pub fn World.safety(self, name: Str, circuit: Str) -> Safety {
 // device refuses it.
 pub fn World.record(edit self, name: Str, circuit: Str, action: Action) -> Report? {
   clock = start_time + 1s * @network.now + @devices[name].clock_error
+  endangered = @crew.filter(worker => action == :restored and @safety(worker, circuit) is :safe(_))
   edit device = @devices[name]
   edit node = device.node else return none
   is_kept_anyway = device.disk.tear == 100
@@ -110,7 +113,11 @@ pub fn World.record(edit self, name: Str, circuit: Str, action: Action) -> Repor
     node.record(circuit, action, clock) catch Stopped(_) { none }
   }
 
-  if report is not none or is_kept_anyway { @audit.note_report(name, circuit, action, clock) }
+  if report is not none or is_kept_anyway {
+    @audit.note_report(name, circuit, action, clock)
+    for worker in endangered { @note_violation(:restored_while_safe(name, circuit, worker)) }
+  }
+
   @finish_call(name, outbox)
   @check(name)
   report
@@ -254,7 +261,25 @@ fn World.check(edit self, name: Str) {
     }
   }
 
-  if node.locks() != @audit.expected_locks(name) { @note_violation(:wrong_locks(name)) }
+  @check_locks(name)
+}
+
+fn World.check_locks(edit self, name: Str) {
+  locks = @audit.expected_locks(name)
+  if @locks(name) != locks { return @note_violation(:wrong_locks(name)) }
+  for lock, id in locks {
+    if lock.owner != name { continue }
+    shown = @safety(name, lock.circuit)
+    is_protected = @status(name, lock.circuit) is :isolated(isolation)
+      and @audit.protects(lock.circuit, id, isolation)
+    if shown is :safe(_) and not is_protected {
+      return @note_violation(:falsely_safe(name, lock.circuit))
+    }
+
+    if shown != @audit.expected_safety(name, lock.circuit, id) {
+      return @note_violation(:wrong_locks(name))
+    }
+  }
 }
 
 // Starts a spare node from a copy of the disk, since damage would stay hidden until the next crash.

@@ -1,3 +1,5 @@
+import /src/history { ReportId }
+import /src/register { News, Word }
 import ./network { Conditions }
 
 fn three_devices(seed: Int = 1) -> World { World.new(["ann", "bob", "cy"], ["oven"], seed) }
@@ -131,6 +133,37 @@ test "settling takes 20 seconds once a lock has been saved, even if it's unconfi
   expect world.network.now == 40 and world.violation is none
 }
 
+test "word by relay brings news of a restoration that was made before the lock arrived" {
+  var world = three_devices(each(0..20))
+  world.network.set_link("ann", "bob", false)
+  world.must_record("ann", :isolated)
+  world.network.set_online("bob", false)
+  world.must_record("bob", :restored)
+  world.must_record("ann", :locked)
+  world.network.set_online("bob", true)
+  world.network.conditions = Conditions { loss: 50, repeat: 30, delay: 20 }
+  for _ in 0..600 {
+    world.wait(1)
+    expect world.safety("ann", "oven") is not :safe(_)
+  }
+
+  // All the word is in, so one more isolation is enough.
+  world.must_record("ann", :isolated)
+  expect world.safety("ann", "oven") is :safe(_) and world.violation is none
+}
+
+test "a device that loses power while saving word gets it again" {
+  var world = three_devices()
+  world.must_record("ann", :isolated)
+  lock = world.must_record("ann", :locked)
+  world.wait(1)
+  world.crash_during_save(each("ann", "bob"), each(0, 50, 100))
+  world.wait(request_period + 1)
+  expect world.torn_writes == 1
+  world.settle()
+  expect world.safety("ann", "oven") == :safe(lock.id) and world.violation is none
+}
+
 test "once word is in, devices only send their requests" {
   var world = locked_by_ann()
   sent = world.network.traffic.sent
@@ -243,9 +276,50 @@ test "the audit notices word that's lost in a crash" {
 
 test "the audit notices a lock that never gets word" {
   var world = three_devices()
-  world.devices["ann"].node = with Storage = SimulatedDisk {} { Node.start("ann", ["bob"]) }
+
+  // One device doesn't know of Cy. If it's the lock's owner, what it shows gives that away at once.
+  (name, peer, violation) =
+    each(("bob", "ann", Violation.lacks_word("bob")), ("ann", "bob", Violation.wrong_locks("ann")))
+  world.devices[name].node = with Storage = SimulatedDisk {} { Node.start(name, [peer]) }
   world.must_record("ann", :isolated)
   world.must_record("ann", :locked)
   world.settle()
-  expect world.violation == :lacks_word("ann")
+  expect world.violation == violation
+}
+
+// Tells Ann that the others have saved her lock, and nothing of what they know.
+fn World.forge_word(edit self, lock: ReportId) {
+  news = News { word: [Word { lock, from: "bob" }, Word { lock, from: "cy" }] }
+  payload = Parcel { message: Message { news }, sender_knew: BitSet.new() }
+  @deliver(Packet { from: "cy", to: "ann", payload })
+}
+
+test "the audit notices SAFE TO WORK before every device has the lock" {
+  var world = three_devices()
+  world.must_record("ann", :isolated)
+  lock = world.must_record("ann", :locked)
+  has_arrived = each(true, false)
+  if has_arrived { world.wait(1) }
+  world.forge_word(lock.id)
+  expect world.violation == if has_arrived { none } else { :falsely_safe("ann", "oven") }
+}
+
+test "the audit notices SAFE TO WORK over a restoration that the device hasn't heard of" {
+  var world = three_devices()
+  world.network.set_online("bob", false)
+  world.must_record("bob", :restored)
+  world.network.set_online("bob", true)
+  world.must_record("ann", :isolated)
+  lock = world.must_record("ann", :locked)
+  world.wait(1)
+  world.forge_word(lock.id)
+  expect world.violation == :falsely_safe("ann", "oven")
+}
+
+test "the audit notices a restoration that's saved, even unconfirmed, while it's SAFE TO WORK" {
+  var world = locked_by_ann()
+  world.devices["bob"].node = with Storage = SimulatedDisk {} { Node.start("bob", []) }
+  if each(true, false) { world.crash_during_save("bob", 100) }
+  _ = world.record("bob", "oven", :restored)
+  expect world.violation == :restored_while_safe("bob", "oven", "ann")
 }
