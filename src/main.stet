@@ -29,6 +29,7 @@ data RandomOptions {
   loss: Percent = 30,      // the percentage of messages that are lost
   repeat: Percent = 10,    // the percentage of messages that arrive twice
   delay: u32 = 8,          // the longest that a message is held up, in seconds
+  locks: Bool,             // mix locks and unlocks in with the other reports
   story: Bool,             // print each step
 } where seed.checked_add(runs - 1) is not none, "the last run's seed would be too large"
 
@@ -78,6 +79,7 @@ fn run_shifts(options: RandomOptions) -> u8 {
     circuits: options.circuits,
     reports: options.reports,
     conditions,
+    has_locks: options.locks,
   }
 
   var totals = Totals {}

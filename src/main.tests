@@ -57,6 +57,14 @@ test "a seed always gives the same shift, and another gives another" with scenar
   })
 }
 
+test "a shift has locks and unlocks if they're asked for" with scenarios {
+  with_tool(() => {
+    result = run_command("random --locks --story")
+    expect result.stdout.contains(" locked: saved") and result.stdout.contains(" unlocked: saved")
+    expect result.exit_code == 0
+  })
+}
+
 test "an option that's out of range is refused" with scenarios {
   option = each("--devices 0", "--loss 101", "--reports -1", "--runs 2 --seed 9223372036854775807")
   with_tool(() => {

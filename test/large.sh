@@ -10,3 +10,7 @@ expect_agreement() {
 expect_agreement --runs 500
 expect_agreement --devices 10 --circuits 100 --reports 1000
 expect_agreement --devices 40 --reports 100
+
+expect_agreement --locks --runs 500
+expect_agreement --locks --devices 10 --circuits 100 --reports 1000
+expect_agreement --locks --devices 40 --reports 100

@@ -1,15 +1,26 @@
 // Makes up a working shift: reports from all over the crew, with every kind of fault among them.
 import random
 import /src/history { DeviceName }
+import /src/locks { Lock }
+import /src/report { Circuit }
 import ./network { Conditions }
 import ./scenario { Scenario, Step }
 
 pub type Positive = Int where it >= 1
 
-pub data Shift { devices: Positive, circuits: Positive, reports: Size, conditions: Conditions }
+pub data Shift {
+  devices: Positive,
+  circuits: Positive,
+  reports: Size,
+  conditions: Conditions,
+  has_locks: Bool = false,
+}
 
 // A fault lasts for up to this many reports.
 const longest_fault = 12
+
+// With this many locks tried and not taken off, an unlock is as likely as a lock.
+const usual_locks = 6
 
 pub fn Shift.scenario(self, seed: Int) -> Scenario {
   crew = List.filled_by(@devices, at => "device{at + 1}")
@@ -19,6 +30,7 @@ pub fn Shift.scenario(self, seed: Int) -> Scenario {
   var rng = random.stream(seed, 1)
   var steps: List<Step> = [:set_conditions(@conditions)]
   var repairs = Map<Int, List<Step>>()
+  var tried_locks = List<Lock>()
   for turn in 0..@reports {
     steps.append(repairs.swap_remove(turn) else [])
     if rng.chance(0.4) {
@@ -29,11 +41,34 @@ pub fn Shift.scenario(self, seed: Int) -> Scenario {
 
     device = crew[rng.below(crew.size)]
     circuit = circuits[rng.below(circuits.size)]
-    steps.push(:record(device, circuit, if rng.chance(0.6) { :isolated } else { :restored }))
+    if @has_locks and rng.chance(0.5) {
+      steps.push(pick_lock_step(edit rng, edit tried_locks, device, circuit))
+    } else {
+      steps.push(:record(device, circuit, if rng.chance(0.6) { :isolated } else { :restored }))
+    }
+
     steps.push(:wait(u32(rng.between(0, 10))))
   }
 
   Scenario { crew, circuits, steps }
+}
+
+// Tries this lock, or takes off one that was tried before. The more there are, the likelier that
+// is.
+fn pick_lock_step(
+  edit rng: random.Rng,
+  edit tried: List<Lock>,
+  owner: DeviceName,
+  circuit: Circuit,
+) -> Step {
+  at = rng.below(tried.size + usual_locks)
+  if at < tried.size {
+    lock = tried.swap_remove(at)
+    return :record(lock.owner, lock.circuit, :unlocked)
+  }
+
+  tried.push(Lock { circuit, owner })
+  :record(owner, circuit, :locked)
 }
 
 // Returns the steps that begin a fault, and those that end it.

@@ -21,9 +21,25 @@ test "shifts break no rule, and meet every kind of fault and status" {
     and totals.checks.missing > 100
 }
 
+test "shifts with locks break no rule, and meet every refusal and every verdict" {
+  shift = Shift { devices: 3, circuits: 2, reports: 60, conditions: rough, has_locks: true }
+  var story = ""
+  for seed in 0..10 {
+    made_up = shift.scenario(seed)
+    steps = made_up.steps.flat_map(step => [step, Step.show])
+    _ = play(Scenario { ..made_up, steps }, seed, line => story.add("{line}\n"))
+  }
+
+  saves = [" locked: saved", " unlocked: saved", " restored: saved"]
+  refusals = ["it's already locked", "it's possibly live", "it isn't locked", "it's locked"]
+  verdicts = ["SAFE TO WORK", "NOT SAFE (possibly live)", "NOT SAFE (waiting"]
+  for text in saves[..] + refusals[..] + verdicts[..] { expect story.count(text) >= 5 }
+}
+
 test "the smallest shifts, and the worst networks, end in agreement too" {
   conditions = each(Conditions { loss: 100 }, Conditions { repeat: 100, delay: u32.max_value() })
-  shift = Shift { devices: each(1, 3), circuits: 1, reports: each(0, 20), conditions }
+  has_locks = each(false, true)
+  shift = Shift { devices: each(1, 3), circuits: 1, reports: each(0, 20), conditions, has_locks }
   expect play(shift.scenario(1), 1, _ => {}).violation is none
 }
 
@@ -70,4 +86,14 @@ test "every fault ends in time, whatever the crew and the network" (
 ) {
   shift = Shift { devices, circuits: 1, reports: 40, conditions: Conditions { ..rough, loss } }
   expect longest_in_story(shift, seed) <= longest_fault
+}
+
+test "locks break no rule, whatever the crew and the network" (
+  devices: Devices,
+  loss: Percent,
+  seed: Int,
+) {
+  conditions = Conditions { ..rough, loss }
+  shift = Shift { devices, circuits: 1, reports: 30, conditions, has_locks: true }
+  expect play(shift.scenario(seed), seed, _ => {}).violation is none
 }
