@@ -37,6 +37,20 @@ pub fn locks_in(register: Register) -> Locks {
 
   var latest = Locks()
   for id, report in register.reports {
+    invariant every lock, found in latest {
+      register.reports.has(found)
+        and found.author == lock.owner
+        and register.reports[found].circuit == lock.circuit
+        and register.reports[found].action is :locked | :unlocked
+    }
+
+    invariant every passed_id, passed in register.reports {
+      if not _rest.has(passed_id) and passed.action is :locked | :unlocked {
+        lock = Lock { circuit: passed.circuit, owner: passed_id.author }
+        latest.has(lock) and passed_id.number <= latest[lock].number
+      }
+    }
+
     if report.action.is_about_power() { continue }
     lock = Lock { circuit: report.circuit, owner: id.author }
     if latest.get(lock) is some(other) and other.number > id.number { continue }
@@ -97,8 +111,14 @@ pub fn refusal_for(register: Register, author: Str, circuit: Str, action: Action
 fn owners_of(register: Register, circuit: Str) -> List<DeviceName> {
   claim every owner: DeviceName { result.has(owner) == is_locked_by(register, circuit, owner) }
 
+  locks = locks_in(register)
   var owners = List<DeviceName>()
-  for lock, _ in locks_in(register) {
+  for lock, _ in locks {
+    invariant every owner: DeviceName {
+      owners.has(owner)
+        == (locks.has(Lock { circuit, owner }) and not _rest.has(Lock { circuit, owner }))
+    }
+
     if lock.circuit == circuit { owners.push(lock.owner) }
   }
 
@@ -116,15 +136,30 @@ pub fn awaited_word(register: Register, peers: [DeviceName]) -> List<Word> {
     }
   }
 
+  locks = locks_in(register)
   var awaited = List<Word>()
-  for _, id in locks_in(register) {
-    for peer in peers {
-      word = Word { lock: id, from: peer }
-      if peer != id.author and not register.word.has(word) { awaited.push(word) }
+  for _, id in locks {
+    invariant every done, lock in locks {
+      every from in peers {
+        word = Word { lock, from }
+        _rest.has(done) or from == lock.author or register.word.has(word) or awaited.has(word)
+      }
     }
+
+    awaited.append(awaited_for(register, peers, id))
   }
 
   awaited
+}
+
+// A lock's owner has always saved it, so nobody waits for the owner's word.
+fn awaited_for(register: Register, peers: [DeviceName], lock: ReportId) -> List<Word> {
+  claim every from in peers {
+    from == lock.author or register.word.has(Word { lock, from }) or result.has(Word { lock, from })
+  }
+
+  silent = silent_peers(register, peers, lock).filter(from => from != lock.author)
+  silent.map(from => Word { lock, from })
 }
 
 pub type Safety = no_lock | possibly_live | waiting(peers: List<DeviceName>) | safe(lock: ReportId)
@@ -152,8 +187,20 @@ pub fn safety_of(register: Register, owner: Str, peers: [DeviceName], circuit: S
     (result is :possibly_live) == (status_of(register, circuit) is not :isolated(_))
   }
 
+  claim if result is :waiting(listed) {
+    every lock, _ in register.reports {
+      if lock.author == owner and has_lock(register, circuit, lock) {
+        listed == peers.filter(from => not register.word.has(Word { lock, from }))
+      }
+    }
+  }
+
   lock = locks_in(register).get(Lock { circuit, owner }) else return :no_lock
   if status_of(register, circuit) is not :isolated(_) { return :possibly_live }
-  silent = peers.filter(from => not register.word.has(Word { lock, from }))
+  silent = silent_peers(register, peers, lock)
   if silent.is_empty() { :safe(lock) } else { :waiting(silent) }
+}
+
+fn silent_peers(register: Register, peers: [DeviceName], lock: ReportId) -> List<DeviceName> {
+  peers.filter(from => not register.word.has(Word { lock, from }))
 }

@@ -2,7 +2,7 @@
 // it.
 import ./history { DeviceName, History, ReportId }
 import ./journal
-import ./locks { Locks, Refusal, Safety, awaited_word, locks_in, refusal_for, safety_of }
+import ./locks { Locks, Refusal, Safety, awaited_word, is_safe, locks_in, refusal_for, safety_of }
 import ./register { News, Register, Word }
 import ./report { Action, Report }
 import ./status { Status, shows_isolation, status_of }
@@ -151,7 +151,11 @@ pub fn Node.locks(self) -> Locks {
 }
 
 pub fn Node.safety(self, circuit: Str) -> Safety {
-  claim result == if @is_stopped { :no_lock } else { safety_of(@register, @name, @peers, circuit) }
+  claim if result is :safe(lock) {
+    not @is_stopped and lock.author == @name and is_safe(@register, @peers, circuit, lock)
+  }
+
+  claim if not @is_stopped { result == safety_of(@register, @name, @peers, circuit) }
 
   if @is_stopped { :no_lock } else { safety_of(@register, @name, @peers, circuit) }
 }

@@ -2,6 +2,7 @@
 // be called in any order, so this covers every way to lose, delay or repeat messages and to crash.
 import /src/agreement { are_consistent }
 import /src/history { DeviceName, ReportId }
+import /src/locks { refusal_for }
 import /src/register { News, Register }
 import /src/report { Action, Report }
 import ./device { Device, Packet, PowerCut, is_answered, is_request_from }
@@ -87,7 +88,8 @@ pub fn Crew.record(
   cut: PowerCut?,
 ) -> Report? {
   require @devices.has(name)
-  claim succeeds and (result is none) == (cut is not none)
+  spec refusal = refusal_for(old @devices[name].node.register, name, circuit, action)
+  claim succeeds and (result is none) == (cut is not none or refusal is not none)
   claim succeeds
     and if result is some(report) { holds_report(@devices[name].node.register, report) }
 

@@ -2,6 +2,7 @@
 // straight after a crash, since a device that stays down is just one that nothing reaches.
 import /src/history { DeviceName, ReportId }
 import /src/journal { Storage, holds, is_whole }
+import /src/locks { refusal_for }
 import /src/node { Message, Node, Radio, gains_only, has_learned, keeps_all }
 import /src/register { News, Register }
 import /src/report { Action, Report }
@@ -64,6 +65,7 @@ pub fn Device.record(
   cut: PowerCut?,
 ) -> (Report?, List<Packet>) {
   spec before = old @node.register
+  spec is_refused = refusal_for(before, old @node.name, circuit, action) is not none
 
   // A crash can't make it use an id again.
   claim every id, _ in @node.register.reports {
@@ -75,7 +77,7 @@ pub fn Device.record(
   }
 
   // Whatever it confirms or sends is on its disk.
-  claim succeeds and (result.0 is none) == (cut is not none)
+  claim succeeds and (result.0 is none) == (cut is not none or is_refused)
   claim succeeds and if result.0 is some(report) { holds_report(@node.register, report) }
   claim succeeds and every packet in result.1 { includes(@node.register, packet.message.news) }
 
@@ -164,7 +166,7 @@ spec fn Attempt.led_to(self, node: Node, disk: Disk) -> Bool {
   }
 }
 
-// Also returns the news that the node set out to save.
+// Also returns the news that the node set out to save, which is empty if it refuses.
 fn call_record(
   edit node: Node,
   edit disk: Disk,
@@ -174,21 +176,25 @@ fn call_record(
   entries: ProofOnly<List<News>>,
 ) -> (News, Report?, List<Packet>) {
   spec before = old node.register
+  spec is_refused = refusal_for(before, old node.name, circuit, action) is not none
   proved require holds(disk.contents, entries) and is_whole(disk.contents) and not node.is_stopped
   claim node.name == old node.name and node.peers == old node.peers
-  claim node.is_stopped == (old disk.cut_after is not none)
-    and node.is_stopped == (result.1 is none)
+  claim node.is_stopped == (old disk.cut_after is not none and not is_refused)
+  claim (result.1 is none) == (node.is_stopped or is_refused)
   claim Attempt { register: before, contents: old disk.contents, entries, news: result.0 }.led_to(
     node, disk,
   )
-  claim result.0.reports.size == 1 and every report in result.0.reports {
-    report.id.author == node.name
-      and not before.known.has(report.id)
-      and (result.1 is none or identical(result.1, some(report)))
-  }
+  claim result.0.reports.size == (if is_refused { 0 } else { 1 })
+    and every report in result.0.reports {
+      report.id.author == node.name
+        and not before.known.has(report.id)
+        and (result.1 is none or identical(result.1, some(report)))
+    }
 
   claim every id: ReportId {
-    if result.0.reveals(id) { before.known.has(id) or id == result.0.reports[0].id }
+    if result.0.reveals(id) {
+      before.known.has(id) or (not is_refused and id == result.0.reports[0].id)
+    }
   }
 
   claim every packet in result.2 {
@@ -196,7 +202,8 @@ fn call_record(
   }
 
   draft = node.register.draft(node.name, circuit, action, clock)
-  news = News { reports: [draft], known: node.register.known }
+  is_allowed = refusal_for(node.register, node.name, circuit, action) is none
+  news = if is_allowed { News { reports: [draft], known: node.register.known } } else { News {} }
   var outbox = Outbox {}
   confirmed: Report? = with Storage = edit disk, Radio = edit outbox {
     node.record(circuit, action, clock) catch _ { none }

@@ -2,7 +2,7 @@
 import /src/agreement { say_the_same }
 import /src/history { ReportId }
 import /src/node { gains_only, has_learned, is_replay_of, keeps_all }
-import /src/register { News, Register }
+import /src/register { News, Register, Word }
 import /src/report { Report }
 
 // The two reports are alike in every part, as one that's read back from a disk is.
@@ -28,20 +28,27 @@ pub spec fn holds_report(register: Register, report: Report) -> Bool {
   register.reports.has(report.id) and is_same(register.reports[report.id], report)
 }
 
-// The later register has each of the earlier one's reports, unchanged, and knows of all that it
-// did.
+// The later register has each of the earlier one's reports, unchanged, and all its word, and knows
+// of all that it did.
 pub spec fn forgets_nothing(earlier: Register, later: Register) -> Bool {
   keeps_reports = every _, report in earlier.reports { holds_report(later, report) }
-  keeps_reports and every id: ReportId {
+  keeps_word = every word in earlier.word { later.word.has(word) }
+  keeps_reports and keeps_word and every id: ReportId {
     if earlier.known.has(id) { later.known.has(id) }
   }
 }
 
-// The register has all that's in the news.
+// The register has all that's in the news, apart from any word.
 pub spec fn includes(register: Register, news: News) -> Bool {
   has_reports = every report in news.reports { holds_report(register, report) }
   has_reports and every id: ReportId {
     if news.reveals(id) { register.known.has(id) }
+  }
+}
+
+pub spec fn includes_word(register: Register, news: News) -> Bool {
+  every word: Word {
+    if news.has_word(word) { register.word.has(word) }
   }
 }
 
@@ -51,7 +58,8 @@ pub spec fn adds_only(earlier: Register, later: Register, news: News) -> Bool {
     holds_report(earlier, report) or any enclosed in news.reports { is_same(enclosed, report) }
   }
 
-  holds_no_others and every id: ReportId {
+  has_no_other_word = every word in later.word { earlier.word.has(word) or news.has_word(word) }
+  holds_no_others and has_no_other_word and every id: ReportId {
     if later.known.has(id) { earlier.known.has(id) or news.reveals(id) }
   }
 }
@@ -66,7 +74,7 @@ pub spec fn fits(news: News, register: Register) -> Bool {
 
 // The register has all that's in these journal entries, and nothing else.
 pub spec fn is_saved_as(register: Register, entries: [News]) -> Bool {
-  has_all = every news in entries { includes(register, news) }
+  has_all = every news in entries { includes(register, news) and includes_word(register, news) }
   holds_no_others = every id, _ in register.reports {
     any news in entries {
       any report in news.reports { report.id == id }
@@ -79,7 +87,11 @@ pub spec fn is_saved_as(register: Register, entries: [News]) -> Bool {
     }
   }
 
-  has_all and holds_no_others and knows_no_others
+  has_no_other_word = every word in register.word {
+    any news in entries { news.has_word(word) }
+  }
+
+  has_all and holds_no_others and knows_no_others and has_no_other_word
 }
 
 // No id stands for two different reports.
@@ -106,13 +118,14 @@ pub proof fn replay_restores(started: Register, read_back: [News], entries: [New
   }
 
   prove every at, news in entries {
-    has_learned(started, read_back[at]) and includes(started, news)
+    has_learned(started, read_back[at]) and includes(started, news) and includes_word(started, news)
   }
 }
 
 spec fn is_same_news(a: News, b: News) -> Bool {
   a.reports.size == b.reports.size
     and (every at in 0..a.reports.size { is_same(a.reports[at], b.reports[at]) })
+    and (every word: Word { a.has_word(word) == b.has_word(word) })
     and every id: ReportId { a.reveals(id) == b.reveals(id) }
 }
 
