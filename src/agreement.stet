@@ -1,5 +1,6 @@
 // Proofs that compare two devices. The program never calls anything here.
 import ./history { ReportId }
+import ./locks { has_lock }
 import ./register { Register }
 import ./report { Report }
 import ./status { has_no_gaps, is_latest, shows_isolation, status_of }
@@ -53,6 +54,14 @@ pub proof fn same_evidence_shows_the_same(a: Register, b: Register, circuit: Str
       prove status_of(b, circuit) == :possibly_live(doubt) by { cases doubt }
     }
   }
+}
+
+// Which locks it has depends only on which reports it holds.
+pub proof fn same_reports_give_the_same_locks(a: Register, b: Register, circuit: Str) {
+  require are_consistent(a, b)
+  require every id: ReportId { a.reports.has(id) == b.reports.has(id) }
+
+  claim every id: ReportId { has_lock(a, circuit, id) == has_lock(b, circuit, id) }
 }
 
 // Whatever two devices missed before, they agree once each has answered the other.

@@ -67,34 +67,32 @@ pub spec fn is_locked_by(register: Register, circuit: Str, owner: Str) -> Bool {
   any id, _ in register.reports { id.author == owner and has_lock(register, circuit, id) }
 }
 
+spec fn is_isolated(register: Register, circuit: Str) -> Bool {
+  any id, _ in register.reports { shows_isolation(register, circuit, id) }
+}
+
+pub spec fn must_refuse(register: Register, author: Str, circuit: Str, action: Action) -> Bool {
+  match action {
+    :isolated => false
+    :restored => any id, _ in register.reports { has_lock(register, circuit, id) }
+    :locked => is_locked_by(register, circuit, author) or not is_isolated(register, circuit)
+    :unlocked => not is_locked_by(register, circuit, author)
+  }
+}
+
 // Returns why this register's device won't make the report, if it won't.
 pub fn refusal_for(register: Register, author: Str, circuit: Str, action: Action) -> Refusal? {
-  claim if action == :isolated { result is none }
-  claim if action == :locked {
-    if is_locked_by(register, circuit, author) {
-      result is some(:already_locked)
-    } else if status_of(register, circuit) is :isolated(_) {
-      result is none
-    } else {
-      result is some(:possibly_live)
+  claim (result is not none) == must_refuse(register, author, circuit, action)
+
+  // The reason is the right one.
+  claim if result is some(refusal) {
+    match refusal {
+      :already_locked => action == :locked and is_locked_by(register, circuit, author)
+      :possibly_live => action == :locked and not is_locked_by(register, circuit, author)
+      :not_locked => action == :unlocked
+      :locked(owners) => action == :restored
+        and every owner: DeviceName { owners.has(owner) == is_locked_by(register, circuit, owner) }
     }
-  }
-
-  claim if action == :unlocked {
-    if is_locked_by(register, circuit, author) {
-      result is none
-    } else {
-      result is some(:not_locked)
-    }
-  }
-
-  claim if action == :restored {
-    (result is none) == every id, _ in register.reports { not has_lock(register, circuit, id) }
-  }
-
-  claim if action == :restored and result is some(refusal) {
-    refusal is :locked(owners)
-      and every owner: DeviceName { owners.has(owner) == is_locked_by(register, circuit, owner) }
   }
 
   if action == :isolated { return none }
@@ -167,7 +165,7 @@ pub type Safety = no_lock | possibly_live | waiting(peers: List<DeviceName>) | s
 // The device shows the circuit as isolated, has this lock on it, and has word of it from each peer.
 pub spec fn is_safe(register: Register, peers: [DeviceName], circuit: Str, lock: ReportId) -> Bool {
   has_lock(register, circuit, lock)
-    and (any id, _ in register.reports { shows_isolation(register, circuit, id) })
+    and is_isolated(register, circuit)
     and every from in peers { register.word.has(Word { lock, from }) }
 }
 
@@ -184,7 +182,7 @@ pub fn safety_of(register: Register, owner: Str, peers: [DeviceName], circuit: S
   // The reason why it isn't safe is the first that applies.
   claim (result is :no_lock) == not is_locked_by(register, circuit, owner)
   claim if result is not :no_lock {
-    (result is :possibly_live) == (status_of(register, circuit) is not :isolated(_))
+    (result is :possibly_live) == not is_isolated(register, circuit)
   }
 
   claim if result is :waiting(listed) {

@@ -2,7 +2,9 @@
 // it.
 import ./history { DeviceName, History, ReportId }
 import ./journal
-import ./locks { Locks, Refusal, Safety, awaited_word, is_safe, locks_in, refusal_for, safety_of }
+import ./locks {
+  Locks, Refusal, Safety, awaited_word, is_safe, locks_in, must_refuse, refusal_for, safety_of,
+}
 import ./register { News, Register, Word }
 import ./report { Action, Report }
 import ./status { Status, shows_isolation, status_of }
@@ -162,7 +164,7 @@ pub fn Node.safety(self, circuit: Str) -> Safety {
 
 // Records an electrician's report, and tells the peers. Returning it confirms that it's saved.
 pub fn Node.record(edit self, circuit: Str, action: Action, clock: Moment) -> Report {
-  spec is_refused = refusal_for(old @register, old @name, circuit, action) is not none
+  spec is_refused = must_refuse(old @register, old @name, circuit, action)
   claim before Radio.send(_, message) {
     last journal.save(saved) returned _ and identical(saved, message.news)
   }

@@ -2,11 +2,14 @@
 // be called in any order, so this covers every way to lose, delay or repeat messages and to crash.
 import /src/agreement { are_consistent }
 import /src/history { DeviceName, ReportId }
-import /src/locks { refusal_for }
+import /src/locks { must_refuse }
 import /src/register { News, Register }
 import /src/report { Action, Report }
 import ./device { Device, Packet, PowerCut, is_answered, is_request_from }
-import ./evidence { adds_only, fits, forgets_nothing, holds_report, includes, is_same }
+import ./evidence {
+  adds_only, backs_word, fits, forgets_nothing, holds_report, includes, is_same, respects_locks,
+}
+import ./protection { has_reliable_word, is_fair_step, is_reliable_news }
 
 pub type Devices = Map<DeviceName, Device>
 
@@ -24,6 +27,11 @@ pub type Crew {
   // else.
   claim every _, device in @devices { is_genuine(device.node.register, @devices) }
   claim every packet in @packets { is_genuine_news(packet.message.news, @devices) }
+
+  // All word is true, and goes with knowledge of any restoration that its lock came too late to
+  // stop.
+  claim every _, device in @devices { has_reliable_word(device.node.register, @devices) }
+  claim every packet in @packets { is_reliable_news(packet.message.news, @devices) }
 
   // Nothing fails, and no device ever loses or changes a report.
   claim every method { succeeds and none_forgets(old @devices, @devices) }
@@ -69,6 +77,7 @@ pub fn Crew.new(names: [DeviceName]) -> Crew {
         and names.has(added)
         and (every other in names { other == added or device.node.peers.has(other) })
         and device.node.register.reports.is_empty()
+        and device.node.register.word.is_empty()
         and every id: ReportId { not device.node.register.known.has(id) }
     }
 
@@ -88,13 +97,20 @@ pub fn Crew.record(
   cut: PowerCut?,
 ) -> Report? {
   require @devices.has(name)
-  spec refusal = refusal_for(old @devices[name].node.register, name, circuit, action)
-  claim succeeds and (result is none) == (cut is not none or refusal is not none)
+  spec is_refused = must_refuse(old @devices[name].node.register, name, circuit, action)
+  claim succeeds and (result is none) == (cut is not none or is_refused)
+  claim if is_refused { has_same_reports(old @devices, @devices) }
   claim succeeds
     and if result is some(report) { holds_report(@devices[name].node.register, report) }
 
   var device = copy @devices[name]
   (confirmed, sent) = device.record(circuit, action, clock, cut)
+  proof protection.taking_word_in(
+    @devices[name].node.register,
+    device.node.register,
+    News {},
+    @devices,
+  )
   @update(device, sent)
   confirmed
 }
@@ -104,6 +120,12 @@ pub fn Crew.restart(edit self, name: Str) {
 
   var device = copy @devices[name]
   device.restart()
+  proof protection.taking_word_in(
+    @devices[name].node.register,
+    device.node.register,
+    News {},
+    @devices,
+  )
   @update(device, [])
 }
 
@@ -134,7 +156,9 @@ pub fn Crew.deliver(edit self, at: Size, cut: PowerCut?) {
   packet = @packets[at]
   var device = copy @devices.get(packet.to) else return
   proof genuine_news_fits(packet.message.news, device.node.register, @devices)
+  spec before = device.node.register
   sent = device.receive(packet.message, cut)
+  proof protection.taking_word_in(before, device.node.register, packet.message.news, @devices)
   @update(device, sent)
 }
 
@@ -155,6 +179,9 @@ fn Crew.update(edit self, device: Device, sent: [Packet]) {
 
   proved require device.node.peers == @devices[name].node.peers
   proved require every packet in sent { includes(register, packet.message.news) }
+  proved require respects_locks(name, @devices[name].node.register, register)
+  proved require has_reliable_word(register, @devices)
+  proved require every packet in sent { backs_word(name, register, packet.message.news) }
   claim @devices.has(name) and identical(@devices[name], device)
   claim every other, kept in old @devices { other == name or identical(@devices[other], kept) }
   claim identical(@packets, old @packets + sent)
@@ -170,6 +197,19 @@ fn Crew.update(edit self, device: Device, sent: [Packet]) {
 
   prove every packet in sent { is_genuine_news(packet.message.news, later) } by {
     included_news_is_genuine(packet.message.news, register, later)
+  }
+
+  prove is_fair_step(earlier, later)
+  prove every _, each_device in later { has_reliable_word(each_device.node.register, later) } by {
+    protection.register_stays_reliable(each_device.node.register, earlier, later)
+  }
+
+  prove every packet in @packets { is_reliable_news(packet.message.news, later) } by {
+    protection.news_stays_reliable(packet.message.news, earlier, later)
+  }
+
+  prove every packet in sent { is_reliable_news(packet.message.news, later) } by {
+    protection.giving_word_out(name, packet.message.news, later)
   }
 
   @packets.extend(sent)

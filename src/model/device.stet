@@ -2,13 +2,14 @@
 // straight after a crash, since a device that stays down is just one that nothing reaches.
 import /src/history { DeviceName, ReportId }
 import /src/journal { Storage, holds, is_whole }
-import /src/locks { refusal_for }
+import /src/locks { must_refuse, refusal_for }
 import /src/node { Message, Node, Radio, gains_only, has_learned, keeps_all }
 import /src/register { News, Register }
 import /src/report { Action, Report }
 import ./disk { Disk, has_new_entry }
 import ./evidence {
-  adds_only, fits, forgets_nothing, has_unique_ids, holds_report, includes, is_saved_as,
+  adds_only, backs_word, fits, forgets_nothing, has_unique_ids, holds_report, includes, is_saved_as,
+  respects_locks, takes_word_from,
 }
 
 // The power fails after this many bytes of a save, and then during each of these restarts.
@@ -40,6 +41,7 @@ pub fn Device.new(name: Str, peers: [DeviceName]) -> Device {
   claim succeeds and result.node.name == name and result.node.peers == peers
   claim succeeds
     and result.node.register.reports.is_empty()
+    and result.node.register.word.is_empty()
     and every id: ReportId { not result.node.register.known.has(id) }
 
   var disk = Disk {}
@@ -65,7 +67,7 @@ pub fn Device.record(
   cut: PowerCut?,
 ) -> (Report?, List<Packet>) {
   spec before = old @node.register
-  spec is_refused = refusal_for(before, old @node.name, circuit, action) is not none
+  spec is_refused = must_refuse(before, old @node.name, circuit, action)
 
   // A crash can't make it use an id again.
   claim every id, _ in @node.register.reports {
@@ -75,6 +77,12 @@ pub fn Device.record(
   claim every id: ReportId {
     if @node.register.known.has(id) { before.known.has(id) or @node.register.reports.has(id) }
   }
+
+  // Not even a report that isn't confirmed gets past a refusal.
+  claim if is_refused { forgets_nothing(@node.register, before) }
+  claim respects_locks(@node.name, before, @node.register)
+  claim every word in @node.register.word { before.word.has(word) }
+  claim succeeds and every packet in result.1 { packet.message.news.word is none }
 
   // Whatever it confirms or sends is on its disk.
   claim succeeds and (result.0 is none) == (cut is not none or is_refused)
@@ -90,6 +98,7 @@ pub fn Device.record(
     cut,
     proof_only(Attempt { register: before, contents: was, entries: @entries, news }),
   )
+  proof evidence.allowed_news_respects_locks(@node.name, before, @node.register, news)
   (confirmed, sent)
 }
 
@@ -99,9 +108,12 @@ pub fn Device.receive(edit self, message: Message, cut: PowerCut?) -> List<Packe
   proved require fits(message.news, @node.register)
   claim adds_only(before, @node.register, message.news)
   claim if cut is none { includes(@node.register, message.news) }
+  claim takes_word_from(before, @node.register, message.news)
 
   // Whatever it sends is on its disk.
   claim succeeds and every packet in result { includes(@node.register, packet.message.news) }
+  claim succeeds
+    and every packet in result { backs_word(@node.name, @node.register, packet.message.news) }
 
   claim succeeds and if cut is none { is_answered(message, @node.register, result) }
 
@@ -119,6 +131,7 @@ pub fn Device.receive(edit self, message: Message, cut: PowerCut?) -> List<Packe
 
 pub fn Device.ask_peers(self) -> List<Packet> {
   claim succeeds and every packet in result { includes(@node.register, packet.message.news) }
+  claim succeeds and every packet in result { packet.message.news.word is none }
   claim succeeds and result.size == @node.peers.size and every at, packet in result {
     packet.to == @node.peers[at] and is_request_from(packet.message, @node)
   }
@@ -176,7 +189,7 @@ fn call_record(
   entries: ProofOnly<List<News>>,
 ) -> (News, Report?, List<Packet>) {
   spec before = old node.register
-  spec is_refused = refusal_for(before, old node.name, circuit, action) is not none
+  spec is_refused = must_refuse(before, old node.name, circuit, action)
   proved require holds(disk.contents, entries) and is_whole(disk.contents) and not node.is_stopped
   claim node.name == old node.name and node.peers == old node.peers
   claim node.is_stopped == (old disk.cut_after is not none and not is_refused)
@@ -187,10 +200,13 @@ fn call_record(
   claim result.0.reports.size == (if is_refused { 0 } else { 1 })
     and every report in result.0.reports {
       report.id.author == node.name
+        and report.circuit == circuit
+        and report.action == action
         and not before.known.has(report.id)
         and (result.1 is none or identical(result.1, some(report)))
     }
 
+  claim result.0.word is none
   claim every id: ReportId {
     if result.0.reveals(id) {
       before.known.has(id) or (not is_refused and id == result.0.reports[0].id)
@@ -232,6 +248,7 @@ fn call_receive(
     not node.is_stopped and includes(node.register, packet.message.news)
   }
 
+  claim every packet in result { backs_word(node.name, node.register, packet.message.news) }
   claim if not node.is_stopped { is_answered(message, node.register, result) }
 
   var outbox = Outbox {}
@@ -256,6 +273,7 @@ fn carry_on(
   claim is_whole(disk.contents) and not node.is_stopped
   claim node.name == old node.name and node.peers == old node.peers
   claim forgets_nothing(before, node.register) and adds_only(before, node.register, attempt.news)
+  claim takes_word_from(before, node.register, attempt.news)
   claim if not old node.is_stopped {
     identical(node, old node) and includes(node.register, attempt.news)
   }

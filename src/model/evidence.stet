@@ -1,6 +1,7 @@
 // Words for comparing registers, news and journals, and what follows from them.
 import /src/agreement { say_the_same }
 import /src/history { ReportId }
+import /src/locks { has_lock }
 import /src/node { gains_only, has_learned, is_replay_of, keeps_all }
 import /src/register { News, Register, Word }
 import /src/report { Report }
@@ -61,6 +62,33 @@ pub spec fn adds_only(earlier: Register, later: Register, news: News) -> Bool {
   has_no_other_word = every word in later.word { earlier.word.has(word) or news.has_word(word) }
   holds_no_others and has_no_other_word and every id: ReportId {
     if later.known.has(id) { earlier.known.has(id) or news.reveals(id) }
+  }
+}
+
+// Any new word came in the news, and the later register knows of all that came with it.
+pub spec fn takes_word_from(earlier: Register, later: Register, news: News) -> Bool {
+  every word in later.word {
+    earlier.word.has(word) or (news.has_word(word) and includes(later, news))
+  }
+}
+
+// Any word in the news is true of this device or was told to it, and goes with all that it knows
+// of.
+pub spec fn backs_word(name: Str, register: Register, news: News) -> Bool {
+  every word: Word {
+    if news.has_word(word) {
+      (register.word.has(word) or (word.from == name and register.reports.has(word.lock)))
+        and identical(news.known, register.known)
+    }
+  }
+}
+
+// This device has made no new restoration of a circuit on which it had anyone's lock.
+pub spec fn respects_locks(name: Str, earlier: Register, later: Register) -> Bool {
+  every id, report in later.reports {
+    if id.author == name and report.action == :restored and not earlier.reports.has(id) {
+      every lock, _ in earlier.reports { not has_lock(earlier, report.circuit, lock) }
+    }
   }
 }
 
@@ -154,4 +182,20 @@ pub proof fn one_more_entry(earlier: Register, later: Register, entries: [News],
   claim forgets_nothing(earlier, later)
     and includes(later, news)
     and adds_only(earlier, later, news)
+}
+
+pub proof fn allowed_news_respects_locks(
+  name: Str,
+  earlier: Register,
+  later: Register,
+  news: News,
+) {
+  require adds_only(earlier, later, news)
+  require every report in news.reports {
+    if report.action == :restored {
+      every lock, _ in earlier.reports { not has_lock(earlier, report.circuit, lock) }
+    }
+  }
+
+  claim respects_locks(name, earlier, later)
 }

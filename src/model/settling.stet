@@ -1,6 +1,7 @@
 // The proof that a crew comes to agree, from any state, by the messages that its nodes really send.
-import /src/agreement { same_evidence_shows_the_same }
+import /src/agreement { same_evidence_shows_the_same, same_reports_give_the_same_locks }
 import /src/history { ReportId }
+import /src/locks { has_lock }
 import ./crew {
   Crew, Devices, has_same_reports, ids_are_unique, is_genuine, is_saved, none_forgets,
 }
@@ -82,6 +83,10 @@ pub proof fn caught_up_devices_agree(crew: Crew, a: Str, b: Str, circuit: Str) {
 
   claim crew.devices[a].node.status(circuit) == crew.devices[b].node.status(circuit)
   claim crew.devices[a].node.status(circuit) != :possibly_live(:missing_reports)
+  claim every id: ReportId {
+    has_lock(crew.devices[a].node.register, circuit, id)
+      == has_lock(crew.devices[b].node.register, circuit, id)
+  }
 
   one = crew.devices[a].node.register
   other = crew.devices[b].node.register
@@ -93,6 +98,7 @@ pub proof fn caught_up_devices_agree(crew: Crew, a: Str, b: Str, circuit: Str) {
 
   ids_are_unique(crew, a, b)
   same_evidence_shows_the_same(one, other, circuit)
+  same_reports_give_the_same_locks(one, other, circuit)
 }
 
 proof fn forgetting_nothing_adds_up(first: Devices, second: Devices, third: Devices) {
