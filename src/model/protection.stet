@@ -79,7 +79,6 @@ proof fn word_stays_reliable(word: Word, known: History, earlier: Devices, later
   was = earlier[word.from].node.register
   now = later[word.from].node.register
   prove is_genuine(was, earlier) and respects_locks(word.from, was, now)
-  prove earlier.has(lock.author) and earlier[lock.author].node.register.reports.has(lock)
   prove every id, report in now.reports {
     if id.author == word.from
         and report.action == :restored
@@ -90,9 +89,7 @@ proof fn word_stays_reliable(word: Word, known: History, earlier: Devices, later
     owner_had = earlier[lock.author].node.register
     stays_on_with_less(owner_had, later[lock.author].node.register, lock, report.circuit)
     held_lock_is_on(was, lock, report.circuit, earlier)
-    prove was.reports.has(id)
     prove holds_report(now, was.reports[id])
-    prove was.reports[id].circuit == report.circuit and was.reports[id].action == :restored
   }
 }
 
