@@ -208,6 +208,9 @@ pub fn Node.record(edit self, circuit: Str, action: Action, clock: Moment) -> Re
   // It fails exactly when the rules for locks refuse it, or this save or an earlier one has failed.
   claim fails == (old @is_stopped or is_refused or journal.save failed _)
   claim if is_refused { journal.save never called }
+  claim if is_refused and not old @is_stopped {
+    fails Refusal(reason) and refusal_for(old @register, @name, circuit, action) == reason
+  }
 
   if @is_stopped { fail Stopped {} }
   if refusal_for(@register, @name, circuit, action) is some(refusal) { fail refusal }
