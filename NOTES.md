@@ -1,21 +1,26 @@
 # Notes
 
 ## Open questions
-1. **May a device save a peer's earlier restoration while someone is shown SAFE TO WORK?** Here it may,
-   since every device has to end up with every report. Rule 8 is taken to forbid making a new one. The
-   isolation that's shown already follows any that's still being passed around.
+1. **May someone who has signed off still record a restoration?** The ticket says that he can still record
+   things, but here that would break rule 8. Nobody waits for Cy's word, so Ann may be shown SAFE TO WORK
+   under a lock that his device has never heard of, and it can't tell when that's so. Rule 8 wins, and the
+   restoration is `refused, as cy has signed off`. Someone who hasn't signed off has to record it, so once
+   a whole crew has signed off, nobody can. A crew of one has no lock that it hasn't heard of, and still may.
+2. **Should he be able to put on a lock after signing off?** Here he can, as the ticket says and no rule
+   forbids, though a lock would have stopped the sign-off. If he then goes home, nobody can take it off.
 
 ## Rules that must always hold
 1. A device shows a circuit as isolated only if it holds an isolation report that follows every other
-   isolation and restoration it knows of for that circuit. Locks and unlocks say nothing about power.
+   isolation and restoration it knows of for that circuit. Locks, unlocks and sign-offs say nothing about
+   power.
 2. While a device knows of a report that it doesn't hold, it shows nothing as isolated.
 3. What a clock says never changes what a device shows.
-4. A saved report, which may be a lock or an unlock, is never lost or changed, whatever crashes, and
-   however messages are lost, delayed or repeated.
+4. A saved report, which may be a lock, an unlock or a sign-off, is never lost or changed, whatever crashes,
+   and however messages are lost, delayed or repeated.
 5. A device never confirms, sends or shows anything that a crash could make it forget. That includes word
    that a device has saved a lock.
 6. Once messages flow again, every device holds every saved report, they all show the same statuses and
-   locks, and no lock lacks word.
+   locks, and no lock lacks word from anyone who hasn't signed off.
 7. No id ever stands for two different reports, even after a crash.
 8. While a device shows SAFE TO WORK, no device can save a restoration of that circuit, and the isolation
    that it shows follows every restoration of it that any device has saved, whatever crashes, and however
@@ -23,7 +28,10 @@
 9. Only its owner's unlock removes a lock, and word of one lock never counts for a later one.
 10. A script with no locks, or a shift without `--locks`, prints just what it did before there were locks,
     for the same seed. So it sends the same messages, and saves the same bytes, since a power cut keeps a
-    percentage of them.
+    percentage of them. Likewise, a script with no sign-off, or any shift, prints just what it did before
+    there were sign-offs.
+11. A device does without someone's word exactly when it holds their sign-off. That goes for every lock, old
+    or new, and for the rest of the run.
 
 ## Other rules
 - A device has "seen" the reports that it holds. One that it has only heard of isn't in the history of
@@ -52,10 +60,14 @@
 - `expect oven safe` and `expect oven not_safe` check every device, as the other expectations do.
 - With `--locks`, a shift's `--reports` counts its tries to lock and unlock too, and those that are
   refused.
+- Rule 8 forbids making a new restoration. A device still saves a peer's earlier one while someone is shown
+  SAFE TO WORK, and the isolation that's shown already follows it.
+- If a device that has signed off also has a lock on the circuit, a restoration is refused for the lock.
 - Known limit: an offline device goes on showing a circuit as isolated after someone else restores it, and
   no timeout changes that. Only SAFE TO WORK rules it out, and neither replaces testing for dead.
 - Known limit: if the only device that holds a known report never comes back, the others show everything
-  as possibly live for good. Nor can a lost device's locks be removed, or a new lock become safe.
+  as possibly live for good. Nor can a lost device's locks be removed, or a new lock become safe, unless
+  its sign-off got out first.
 - Known limit: storage is trusted, so entries have no checksum. One flipped bit in a restoration's circuit
   name, or in the journal's last newline, brings the earlier isolation back. A device that loses a saved
   entry of its own uses that report's number again, and the crew may then never agree. Real devices would
