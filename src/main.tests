@@ -98,6 +98,20 @@ test "a shift without locks goes just as it did before there were any" with scen
   })
 }
 
+test "a shift with locks goes just as it did before there were sign-offs" with scenarios {
+  stdout = """
+    reports   145 saved
+    messages  4153 sent, 1859 lost, 2177 delayed, 209 repeated
+    crashes   60, with 38 during a save and 10 during a restart
+    statuses  4344 audited: 1722 isolated, 412 concurrent, 1440 with reports missing
+    ok: 3 runs ended in agreement, with no rule broken
+
+    """
+  with_tool(() => {
+    expect run_command("random --locks --runs 3") == CommandResult { stdout }
+  })
+}
+
 fn expect_story(script: Str, stdout: Str) {
   with_tool(() => {
     expect run_command("run -", input: script) == CommandResult { stdout }
