@@ -65,6 +65,13 @@ test "a damaged entry isn't skipped or removed" {
   expect Storage.contents == damaged
 }
 
+test "a restoration with no circuit is damage, and so is a sign-off with one" {
+  for entry in three_entries() { save(entry) }
+  (from, to) = each((`"circuit":"oven",`, ""), ("restored", "signed_off"))
+  Storage.contents = Storage.contents.replace(from, to)
+  expect recover() fails Damaged { line_number: 3 }
+}
+
 test "a clock that's wildly wrong doesn't spoil an entry" {
   var ann = Register.new()
   clock = Moment.epoch() + 24h * 365 * each(-17_000, 17_000)

@@ -11,7 +11,7 @@ pub type Locks = Map<Lock, ReportId>
 
 // This report is a lock, and the highest-numbered of its author's locks and unlocks that the device
 // holds for the circuit.
-pub spec fn has_lock(register: Register, circuit: Str, id: ReportId) -> Bool {
+pub spec fn has_lock(register: Register, circuit: Str?, id: ReportId) -> Bool {
   register.reports.has(id)
     and register.reports[id].circuit == circuit
     and register.reports[id].action == :locked
@@ -30,8 +30,8 @@ pub fn locks_in(register: Register) -> Locks {
   }
 
   claim every id, report in register.reports {
-    if has_lock(register, report.circuit, id) {
-      result.get(Lock { circuit: report.circuit, owner: id.author }) == id
+    if report.circuit is some(circuit) and has_lock(register, circuit, id) {
+      result.get(Lock { circuit, owner: id.author }) == id
     }
   }
 
@@ -45,14 +45,17 @@ pub fn locks_in(register: Register) -> Locks {
     }
 
     invariant every passed_id, passed in register.reports {
-      if not _rest.has(passed_id) and passed.action is :locked | :unlocked {
-        lock = Lock { circuit: passed.circuit, owner: passed_id.author }
+      if not _rest.has(passed_id)
+          and passed.action is :locked | :unlocked
+          and passed.circuit is some(circuit) {
+        lock = Lock { circuit, owner: passed_id.author }
         latest.has(lock) and passed_id.number <= latest[lock].number
       }
     }
 
     if report.action.is_about_power() { continue }
-    lock = Lock { circuit: report.circuit, owner: id.author }
+    circuit = report.circuit else continue
+    lock = Lock { circuit, owner: id.author }
     if latest.get(lock) is some(other) and other.number > id.number { continue }
     latest[lock] = id
   }
@@ -71,22 +74,23 @@ spec fn is_isolated(register: Register, circuit: Str) -> Bool {
   any id, _ in register.reports { shows_isolation(register, circuit, id) }
 }
 
-pub spec fn must_refuse(register: Register, author: Str, circuit: Str, action: Action) -> Bool {
+pub spec fn must_refuse(register: Register, author: Str, subject: Str?, action: Action) -> Bool {
+  circuit = subject else return false
   match action {
-    :isolated => false
     :restored => any id, _ in register.reports { has_lock(register, circuit, id) }
     :locked => is_locked_by(register, circuit, author) or not is_isolated(register, circuit)
     :unlocked => not is_locked_by(register, circuit, author)
+    else => false
   }
 }
 
 // Returns why this register's device won't make the report, if it won't.
-pub fn refusal_for(register: Register, author: Str, circuit: Str, action: Action) -> Refusal? {
-  claim (result is not none) == must_refuse(register, author, circuit, action)
+pub fn refusal_for(register: Register, author: Str, subject: Str?, action: Action) -> Refusal? {
+  claim (result is not none) == must_refuse(register, author, subject, action)
 
   // The reason is the right one.
   claim if result is some(refusal) {
-    match refusal {
+    subject is some(circuit) and match refusal {
       :already_locked => action == :locked and is_locked_by(register, circuit, author)
       :possibly_live => action == :locked and not is_locked_by(register, circuit, author)
       :not_locked => action == :unlocked
@@ -95,6 +99,7 @@ pub fn refusal_for(register: Register, author: Str, circuit: Str, action: Action
     }
   }
 
+  circuit = subject else return none
   if action == :isolated { return none }
   owners = owners_of(register, circuit)
   match action {

@@ -163,7 +163,8 @@ pub fn Node.safety(self, circuit: Str) -> Safety {
 }
 
 // Records an electrician's report, and tells the peers. Returning it confirms that it's saved.
-pub fn Node.record(edit self, circuit: Str, action: Action, clock: Moment) -> Report {
+pub fn Node.record(edit self, circuit: Str?, action: Action, clock: Moment) -> Report {
+  require action.suits(circuit)
   spec is_refused = must_refuse(old @register, old @name, circuit, action)
   claim before Radio.send(_, message) {
     last journal.save(saved) returned _ and identical(saved, message.news)

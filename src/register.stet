@@ -53,7 +53,8 @@ pub fn Register.new() -> Register {
 }
 
 // Returns the report that this register's device would write next. It isn't held until it's merged.
-pub fn Register.draft(self, author: Str, circuit: Str, action: Action, clock: Moment) -> Report {
+pub fn Register.draft(self, author: Str, circuit: Str?, action: Action, clock: Moment) -> Report {
+  require action.suits(circuit)
   claim result.id.author == author and result.circuit == circuit and result.action == action
   claim result.clock == clock
 

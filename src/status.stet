@@ -22,9 +22,9 @@ pub spec fn shows_isolation(register: Register, circuit: Str, id: ReportId) -> B
     and has_no_gaps(register)
 }
 
-// Locks and unlocks say nothing about power.
+// Locks, unlocks and sign-offs say nothing about power.
 pub spec fn tells_power(report: Report, circuit: Str) -> Bool {
-  report.circuit == circuit and report.action is not :locked | :unlocked
+  report.circuit == circuit and report.action is not :locked | :unlocked | :signed_off
 }
 
 pub spec fn is_latest(register: Register, circuit: Str, report: Report) -> Bool {

@@ -1,4 +1,4 @@
-import ./helpers { holding, write }
+import ./helpers { holding, sign_off, write }
 import ./register { News }
 import ./report { Action }
 
@@ -90,4 +90,16 @@ test "a missing lock or unlock is a gap" {
   write(edit ann, "ann", each(:locked, :unlocked))
   isolation = write(edit ann, "ann", :isolated)
   expect status_of(holding([isolation]), "oven") == :possibly_live(:missing_reports)
+}
+
+test "a sign-off says nothing about power, but is a gap when it's missing" {
+  var ann = Register.new(), cy = Register.new()
+  isolation = write(edit ann, "ann", :isolated)
+  leaving = sign_off(edit cy, "cy")
+  expect status_of(cy, each("oven", "")) == :possibly_live(:no_reports)
+
+  ann.merge(News { known: cy.known })
+  expect status_of(ann, "oven") == :possibly_live(:missing_reports)
+  ann.merge(News { reports: [leaving] })
+  expect status_of(ann, "oven") == :isolated(isolation.id)
 }

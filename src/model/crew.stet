@@ -91,12 +91,12 @@ pub fn Crew.new(names: [DeviceName]) -> Crew {
 pub fn Crew.record(
   edit self,
   name: Str,
-  circuit: Str,
+  circuit: Str?,
   action: Action,
   clock: Moment,
   cut: PowerCut?,
 ) -> Report? {
-  require @devices.has(name)
+  require @devices.has(name), action.suits(circuit)
   spec is_refused = must_refuse(old @devices[name].node.register, name, circuit, action)
   claim succeeds and (result is none) == (cut is not none or is_refused)
   claim if is_refused { has_same_reports(old @devices, @devices) }

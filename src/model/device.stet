@@ -61,11 +61,12 @@ pub fn Device.restart(edit self) {
 // Returns the report if it's confirmed, and all that the node sent, even if it then lost power.
 pub fn Device.record(
   edit self,
-  circuit: Str,
+  circuit: Str?,
   action: Action,
   clock: Moment,
   cut: PowerCut?,
 ) -> (Report?, List<Packet>) {
+  require action.suits(circuit)
   spec before = old @node.register
   spec is_refused = must_refuse(before, old @node.name, circuit, action)
 
@@ -183,11 +184,12 @@ spec fn Attempt.led_to(self, node: Node, disk: Disk) -> Bool {
 fn call_record(
   edit node: Node,
   edit disk: Disk,
-  circuit: Str,
+  circuit: Str?,
   action: Action,
   clock: Moment,
   entries: ProofOnly<List<News>>,
 ) -> (News, Report?, List<Packet>) {
+  require action.suits(circuit)
   spec before = old node.register
   spec is_refused = must_refuse(before, old node.name, circuit, action)
   proved require holds(disk.contents, entries) and is_whole(disk.contents) and not node.is_stopped

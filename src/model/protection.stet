@@ -6,7 +6,7 @@ import ./crew { Devices, is_genuine, none_forgets }
 import ./evidence { backs_word, forgets_nothing, holds_report, respects_locks, takes_word_from }
 
 // Its owner's device still has this lock on the circuit.
-pub spec fn is_on(lock: ReportId, circuit: Str, devices: Devices) -> Bool {
+pub spec fn is_on(lock: ReportId, circuit: Str?, devices: Devices) -> Bool {
   devices.has(lock.author) and has_lock(devices[lock.author].node.register, circuit, lock)
 }
 
@@ -53,7 +53,7 @@ pub spec fn is_fair_step(earlier: Devices, later: Devices) -> Bool {
 
 // A device that holds a lock has it on until its owner takes it off, whatever else it holds or
 // lacks.
-pub proof fn held_lock_is_on(register: Register, lock: ReportId, circuit: Str, devices: Devices) {
+pub proof fn held_lock_is_on(register: Register, lock: ReportId, circuit: Str?, devices: Devices) {
   require is_genuine(register, devices), register.reports.has(lock), is_on(lock, circuit, devices)
 
   claim has_lock(register, circuit, lock)
@@ -61,7 +61,7 @@ pub proof fn held_lock_is_on(register: Register, lock: ReportId, circuit: Str, d
   stays_on_with_less(register, devices[lock.author].node.register, lock, circuit)
 }
 
-proof fn stays_on_with_less(less: Register, more: Register, lock: ReportId, circuit: Str) {
+proof fn stays_on_with_less(less: Register, more: Register, lock: ReportId, circuit: Str?) {
   require has_lock(more, circuit, lock), less.reports.has(lock)
   require every id, report in less.reports {
     id.author != lock.author or holds_report(more, report)

@@ -28,7 +28,7 @@ pub proof fn no_restoration_is_missed(crew: Crew, worker: Str, circuit: Str, oth
         mine.reports.has(id) and say_the_same(mine.reports[id], report)
       }
     } by {
-      restoration_is_held(crew, worker, lock, report)
+      restoration_is_held(crew, worker, circuit, lock, report)
       ids_are_unique(crew, worker, other)
     }
   }
@@ -75,13 +75,19 @@ proof fn every_device_has_the_lock(
   held_lock_is_on(crew.devices[other].node.register, lock, circuit, crew.devices)
 }
 
-proof fn restoration_is_held(crew: Crew, worker: Str, lock: ReportId, report: Report) {
-  require shows_safe(crew, worker, report.circuit, lock)
+proof fn restoration_is_held(
+  crew: Crew,
+  worker: Str,
+  circuit: Str,
+  lock: ReportId,
+  report: Report,
+) {
+  require shows_safe(crew, worker, circuit, lock), report.circuit == circuit
   require report.action == :restored, is_original(report, crew.devices)
 
   claim crew.devices[worker].node.register.reports.has(report.id)
 
-  word_is_in(crew, worker, report.circuit, lock, report.id.author)
+  word_is_in(crew, worker, circuit, lock, report.id.author)
   original = crew.devices[report.id.author].node.register.reports[report.id]
   prove original.circuit == report.circuit and original.action == :restored
 }

@@ -1,3 +1,4 @@
+import /src/helpers { circuit_for }
 import /src/locks { awaited_word }
 import /src/report { Action }
 import ./device { PowerCut }
@@ -18,7 +19,8 @@ test "after any moves, a crew settles, and each device has every confirmed repor
   for move in moves {
     match move {
       :record(name, action, cut) => {
-        if team.record(name.name, "oven", action, Moment.epoch(), cut) is some(report) {
+        circuit = circuit_for(action, "oven")
+        if team.record(name.name, circuit, action, Moment.epoch(), cut) is some(report) {
           confirmed.push(report.id)
         }
       }

@@ -11,13 +11,15 @@ import /src/status { Status }
 // A report as it was really made. The sets in this module hold positions in the list of all facts.
 type Fact {
   id: ReportId,
-  circuit: Circuit,
+  circuit: Circuit?,
   action: Action,
   clock: Moment,
   had_seen: BitSet,
   // A history that was found to match `had_seen`. That's slow, so others are compared with this.
   checked_history: History? = none,
 }
+
+fn circuit_of(subject: Str?) -> Str { subject else panic("only a sign-off has no circuit") }
 
 type Account {
   written: Int = 0,
@@ -47,7 +49,7 @@ pub fn Audit.has_seen_a_lock(self) -> Bool { not @locks_and_unlocks.is_empty() }
 pub fn Audit.known_to(self, name: Str) -> BitSet { @accounts[name].known }
 
 // Notes that a device's own report has reached its disk.
-pub fn Audit.note_report(edit self, name: Str, circuit: Str, action: Action, clock: Moment) {
+pub fn Audit.note_report(edit self, name: Str, circuit: Str?, action: Action, clock: Moment) {
   position = @facts.size
   edit account = @accounts[name]
   account.written += 1
@@ -55,8 +57,9 @@ pub fn Audit.note_report(edit self, name: Str, circuit: Str, action: Action, clo
   @facts.push(Fact { id, circuit, action, clock, had_seen: account.held })
   @positions[id] = position
   match action {
-    :isolated | :restored => @by_circuit.get_or_insert(circuit, []).push(position)
+    :isolated | :restored => @by_circuit.get_or_insert(circuit_of(circuit), []).push(position)
     :locked | :unlocked => @locks_and_unlocks.push(position)
+    :signed_off => {}
   }
 
   account.held.add(position)
@@ -112,7 +115,7 @@ pub fn Audit.expected_locks(self, name: Str) -> Locks {
   for position in @locks_and_unlocks {
     if not held.has(position) { continue }
     fact = @facts[position]
-    lock = Lock { circuit: fact.circuit, owner: fact.id.author }
+    lock = Lock { circuit: circuit_of(fact.circuit), owner: fact.id.author }
     if fact.action == :locked { on[lock] = fact.id } else { on.swap_remove(lock) }
   }
 

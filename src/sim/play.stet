@@ -32,7 +32,8 @@ fn take_step(edit world: World, step: Step, say: fn(Str)) {
   match step {
     :record(device, circuit, action) => {
       outcome = record(edit world, device, circuit, action)
-      say(stamped(now, "{device} reports {circuit} {action.name}: {outcome}"))
+      deed = if circuit is some(name) { "reports {name} {action.name}" } else { "signs off" }
+      say(stamped(now, "{device} {deed}: {outcome}"))
     }
     :wait(seconds) => for _ in 0..seconds {
       were_up = world.crew.filter(device => world.is_up(device))
@@ -111,7 +112,7 @@ fn take_step(edit world: World, step: Step, say: fn(Str)) {
 }
 
 // Returns what came of it.
-fn record(edit world: World, device: Str, circuit: Str, action: Action) -> Text {
+fn record(edit world: World, device: Str, circuit: Str?, action: Action) -> Text {
   was_up = world.is_up(device)
   confirmed = world.record(device, circuit, action) catch refusal {
     return "refused, as {describe_refusal(refusal, device, world.crew)}"

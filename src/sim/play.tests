@@ -1,3 +1,4 @@
+import /src/helpers { circuit_for }
 import /src/report { Action }
 import ./disk { Percent }
 import ./network { Conditions }
@@ -116,7 +117,7 @@ type Move =
 
 fn Move.step(self) -> Step {
   match self {
-    :record(device, wire, action) => :record(device.name, wire.name, action)
+    :record(device, wire, action) => :record(device.name, circuit_for(action, wire.name), action)
     :wait(seconds) => :wait(seconds)
     :set_conditions(loss, repeat, delay) => :set_conditions(Conditions { loss, repeat, delay })
     :set_online(device, is_online) => :set_online(device.name, is_online)

@@ -9,7 +9,7 @@ import ./network { Conditions }
 pub data Scenario { crew: List<DeviceName>, circuits: List<Circuit>, steps: List<Step> }
 
 pub type Step =
-  | record(device: DeviceName, circuit: Circuit, action: Action)
+  | record(device: DeviceName, circuit: Circuit?, action: Action)
   | wait(seconds: u32)
   | set_conditions(Conditions)
   | set_online(device: DeviceName, is_online: Bool)
@@ -97,6 +97,7 @@ fn Scenario.parse_step(self, words: [Str]) -> Step {
     ["restore", name, circuit] => :record(@device(name), @circuit(circuit), :restored)
     ["lock", name, circuit] => :record(@device(name), @circuit(circuit), :locked)
     ["unlock", name, circuit] => :record(@device(name), @circuit(circuit), :unlocked)
+    ["signoff", name] => :record(@device(name), none, :signed_off)
     ["wait", time] => :wait(seconds(time))
     ["network", "loss", loss, "repeat", repeat, "delay", delay] => :set_conditions(Conditions {
       loss: percent(loss),

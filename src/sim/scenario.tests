@@ -18,6 +18,7 @@ test "each kind of step is read" {
   expect step("restore bob oven") == :record("bob", "oven", :restored)
   expect step("lock ann oven") == :record("ann", "oven", :locked)
   expect step("unlock bob oven") == :record("bob", "oven", :unlocked)
+  expect step("signoff bob") == :record("bob", none, :signed_off)
   expect step("wait 7") == :wait(7)
   expect step("network loss 1 repeat 2 delay 3")
     == :set_conditions(Conditions { loss: 1, repeat: 2, delay: 3 })
@@ -49,6 +50,7 @@ test "a mistake is reported with its line" {
   expect error_for("{header}crash cy") == "3: cy isn't in the crew"
   expect error_for("{header}crash ann saving 101") == "3: 101 isn't a whole number from 0 to 100"
   expect error_for("{header}wait -1") == "3: -1 isn't a whole number from 0 to 4294967295"
+  expect error_for("{header}signoff ann oven") == "3: `signoff ann oven` isn't a step"
   expect error_for("{header}isolate ann") == "3: `isolate ann` isn't a step"
   expect error_for("{header}expect oven dead")
     .starts_with("3: dead isn't one of isolated, no_reports")

@@ -101,9 +101,13 @@ pub fn World.safety(self, name: Str, circuit: Str) -> Safety {
 
 // Returns none if the device is down, or goes down before it confirms the report. Fails if the
 // device refuses it.
-pub fn World.record(edit self, name: Str, circuit: Str, action: Action) -> Report? {
+pub fn World.record(edit self, name: Str, circuit: Str?, action: Action) -> Report? {
   clock = start_time + 1s * @network.now + @devices[name].clock_error
-  endangered = @crew.filter(worker => action == :restored and @safety(worker, circuit) is :safe(_))
+  dangers = @crew.filter_map(worker => {
+    if action != :restored or @safety(worker, try circuit) is not :safe(_) { return none }
+    Violation.restored_while_safe(name, try circuit, worker)
+  })
+
   edit device = @devices[name]
   edit node = device.node else return none
   is_kept_anyway = device.disk.tear == 100
@@ -115,7 +119,7 @@ pub fn World.record(edit self, name: Str, circuit: Str, action: Action) -> Repor
 
   if report is not none or is_kept_anyway {
     @audit.note_report(name, circuit, action, clock)
-    for worker in endangered { @note_violation(:restored_while_safe(name, circuit, worker)) }
+    for danger in dangers { @note_violation(danger) }
   }
 
   @finish_call(name, outbox)

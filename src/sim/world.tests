@@ -171,6 +171,19 @@ test "once word is in, devices only send their requests" {
   expect world.network.traffic.sent == sent + 6
 }
 
+fn World.sign_off(edit self, name: Str) -> ignorable Report? { @record(name, none, :signed_off) }
+
+test "a sign-off that's whole on one disk reaches everyone, in the seven seconds of settling" {
+  var world = three_devices()
+  (kept, count) = each((0, 0), (99, 0), (100, 1))
+  world.crash_during_save("cy", kept)
+  expect world.sign_off("cy") is none
+  for name in ["ann", "bob"] { world.crash(name) }
+  world.settle()
+  expect world.network.now == 7 and world.violation is none
+  expect world.devices.all((_, device) => device.node?.register.reports.size == count)
+}
+
 // The tests below sabotage a device, to show that the audit would notice a faulty one.
 
 test "the audit notices a saved report that's lost in a crash" {
