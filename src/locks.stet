@@ -1,6 +1,6 @@
-// The rules for personal locks.
+// The rules for personal locks, and for signing off.
 import ./history { DeviceName, ReportId }
-import ./register { Register, Word }
+import ./register { Register, Word, has_sign_off }
 import ./report { Action, Circuit }
 import ./status { shows_isolation, status_of }
 
@@ -64,9 +64,15 @@ pub fn locks_in(register: Register) -> Locks {
   latest
 }
 
-pub type Refusal = already_locked | possibly_live | not_locked | locked(by: List<DeviceName>)
+pub type Refusal =
+  | already_locked
+  | possibly_live
+  | not_locked
+  | locked(by: List<DeviceName>)
+  | signed_off
+  | still_locked(circuits: List<Circuit>)
 
-pub spec fn is_locked_by(register: Register, circuit: Str, owner: Str) -> Bool {
+pub spec fn is_locked_by(register: Register, circuit: Str?, owner: Str) -> Bool {
   any id, _ in register.reports { id.author == owner and has_lock(register, circuit, id) }
 }
 
@@ -74,41 +80,63 @@ spec fn is_isolated(register: Register, circuit: Str) -> Bool {
   any id, _ in register.reports { shows_isolation(register, circuit, id) }
 }
 
-pub spec fn must_refuse(register: Register, author: Str, subject: Str?, action: Action) -> Bool {
-  circuit = subject else return false
+pub spec fn must_refuse(register: Register, author: Str, circuit: Str?, action: Action) -> Bool {
   match action {
+    :isolated => false
     :restored => any id, _ in register.reports { has_lock(register, circuit, id) }
-    :locked => is_locked_by(register, circuit, author) or not is_isolated(register, circuit)
+    :locked => is_locked_by(register, circuit, author)
+      or not (circuit is some(name) and is_isolated(register, name))
     :unlocked => not is_locked_by(register, circuit, author)
-    else => false
+    :signed_off => has_sign_off(register.reports, author) or any id, report in register.reports {
+      id.author == author and has_lock(register, report.circuit, id)
+    }
   }
 }
 
 // Returns why this register's device won't make the report, if it won't.
-pub fn refusal_for(register: Register, author: Str, subject: Str?, action: Action) -> Refusal? {
-  claim (result is not none) == must_refuse(register, author, subject, action)
+pub fn refusal_for(register: Register, author: Str, circuit: Str?, action: Action) -> Refusal? {
+  require action.suits(circuit)
+  claim (result is not none) == must_refuse(register, author, circuit, action)
 
   // The reason is the right one.
   claim if result is some(refusal) {
-    subject is some(circuit) and match refusal {
+    match refusal {
       :already_locked => action == :locked and is_locked_by(register, circuit, author)
       :possibly_live => action == :locked and not is_locked_by(register, circuit, author)
       :not_locked => action == :unlocked
       :locked(owners) => action == :restored
         and every owner: DeviceName { owners.has(owner) == is_locked_by(register, circuit, owner) }
+      :signed_off => action == :signed_off and has_sign_off(register.reports, author)
+      :still_locked(circuits) => action == :signed_off
+        and not has_sign_off(register.reports, author)
+        and every name: Circuit { circuits.has(name) == is_locked_by(register, name, author) }
     }
   }
 
-  circuit = subject else return none
+  name = circuit else return refusal_of_sign_off(register, author)
   if action == :isolated { return none }
-  owners = owners_of(register, circuit)
+  owners = owners_of(register, name)
   match action {
     :locked if owners.has(author) => :already_locked
-    :locked if status_of(register, circuit) is not :isolated(_) => :possibly_live
+    :locked if status_of(register, name) is not :isolated(_) => :possibly_live
     :unlocked if not owners.has(author) => :not_locked
     :restored if not owners.is_empty() => :locked(owners)
     else => none
   }
+}
+
+fn refusal_of_sign_off(register: Register, author: Str) -> Refusal? {
+  if register.signed_off.has(author) { return :signed_off }
+  circuits = circuits_locked_by(register, author)
+  if circuits.is_empty() { none } else { :still_locked(circuits) }
+}
+
+fn circuits_locked_by(register: Register, owner: Str) -> List<Circuit> {
+  claim every circuit: Circuit {
+    result.has(circuit) == is_locked_by(register, circuit, owner)
+  }
+
+  locks_in(register).keys().filter(lock => lock.owner == owner).map(lock => lock.circuit)
 }
 
 fn owners_of(register: Register, circuit: Str) -> List<DeviceName> {

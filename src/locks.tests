@@ -1,4 +1,4 @@
-import ./helpers { holding, write }
+import ./helpers { holding, sign_off, write }
 import ./register { News }
 import ./report { Action }
 
@@ -48,6 +48,19 @@ test "a lock that arrives early stops a restoration of its circuit, and nothing 
   expect refusal_for(bob, each("ann", "bob"), "oven", :restored) == :locked(["ann"])
   expect refusal_for(bob, "bob", "lights", :restored) is none
   expect refusal_for(bob, "bob", "oven", :isolated) is none
+}
+
+test "a sign-off is refused after one's own, or else for one's own locks" {
+  var crew = Register.new()
+  write(edit crew, "ann", :locked)
+  sign_off(edit crew, "bob")
+  for action in [Action.locked, :unlocked] { write(edit crew, "cy", action) }
+  expect refusal_for(crew, "cy", none, :signed_off) is none
+
+  write(edit crew, "cy", :locked, "lift")
+  expect refusal_for(crew, "cy", none, :signed_off) == :still_locked(["lift"])
+  sign_off(edit crew, "cy")
+  expect refusal_for(crew, "cy", none, :signed_off) == :signed_off
 }
 
 fn safety_for_ann(register: Register) -> Safety {

@@ -36,7 +36,10 @@ pub type Register {
   pub readonly known: History = History.new(),
   // What it has been told of other devices. Its own word for a lock is just that it holds it.
   pub readonly word: Set<Word> = Set(),
+  // Those whose sign-offs it holds.
+  pub readonly signed_off: Set<DeviceName> = Set(),
 }
+  claim every name: DeviceName { @signed_off.has(name) == has_sign_off(@reports, name) }
   claim every id: ReportId { @held.has(id) == @reports.has(id) }
   claim every id, report in @reports { report.id == id and @known.has(id) }
   claim every _, report in @reports {
@@ -44,6 +47,10 @@ pub type Register {
       if report.history.has(id) { @known.has(id) }
     }
   }
+
+pub spec fn has_sign_off(reports: Map<ReportId, Report>, name: Str) -> Bool {
+  any id, report in reports { id.author == name and report.action == :signed_off }
+}
 
 pub fn Register.new() -> Register {
   claim result.reports.is_empty() and result.word.is_empty()
@@ -139,4 +146,5 @@ fn Register.hold(edit self, report: Report) {
   if @reports.has(report.id) { return }
   @reports[report.id] = report
   @held.add(report.id)
+  if report.action == :signed_off { @signed_off.add(report.id.author) }
 }

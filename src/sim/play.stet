@@ -115,7 +115,7 @@ fn take_step(edit world: World, step: Step, say: fn(Str)) {
 fn record(edit world: World, device: Str, circuit: Str?, action: Action) -> Text {
   was_up = world.is_up(device)
   confirmed = world.record(device, circuit, action) catch refusal {
-    return "refused, as {describe_refusal(refusal, device, world.crew)}"
+    return "refused, as {describe_refusal(refusal, device, world)}"
   }
 
   match confirmed {
@@ -190,14 +190,18 @@ fn describe_safety(safety: Safety) -> Text {
   }
 }
 
-fn describe_refusal(refusal: Refusal, device: Str, crew: [DeviceName]) -> Text {
+fn describe_refusal(refusal: Refusal, device: Str, world: World) -> Text {
   match refusal {
     :already_locked => "it's already locked by {device}"
     :possibly_live => "it's possibly live"
     :not_locked => "it isn't locked by {device}"
-    :locked(owners) => "it's locked by {crew.filter(name => owners.has(name)).join(", ")}"
+    :locked(owners) => "it's locked by {listed(owners, world.crew)}"
+    :signed_off => "{device} has signed off"
+    :still_locked(circuits) => "{device} still has a lock on {listed(circuits, world.circuits)}"
   }
 }
+
+fn listed(names: [Text], order: [Text]) -> Text { order.filter(name => names.has(name)).join(", ") }
 
 fn describe_violation(violation: Violation) -> Text {
   match violation {

@@ -91,6 +91,19 @@ test "a refusal is told, and leaves a pending power cut for the next save" {
   expect story_of("lock ann oven").contains("locked: refused, as it's possibly live\n")
 }
 
+test "a refused sign-off is told, and uses no number" {
+  story =
+    story_of("isolate cy oven\nlock cy oven\nsignoff cy\nunlock cy oven\nsignoff cy\nsignoff cy")
+  lines = """
+       0s  cy signs off: refused, as cy still has a lock on oven
+       0s  cy reports oven unlocked: saved as cy#3, at 08:00:00 by its clock
+       0s  cy signs off: saved as cy#4, at 08:00:00 by its clock
+       0s  cy signs off: refused, as cy has signed off
+
+    """
+  expect story.contains(lines)
+}
+
 test "a wrong clock is on its device's reports, even after `settle`" {
   story = story_of("clock ann -3600\nsettle\nisolate ann oven\nisolate bob oven")
   expect story.contains("ann#1, at 07:00:07") and story.contains("bob#1, at 08:00:07")
