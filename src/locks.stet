@@ -76,14 +76,25 @@ pub spec fn is_locked_by(register: Register, circuit: Str?, owner: Str) -> Bool 
   any id, _ in register.reports { id.author == owner and has_lock(register, circuit, id) }
 }
 
+spec fn is_locked(register: Register, circuit: Str?) -> Bool {
+  any id, _ in register.reports { has_lock(register, circuit, id) }
+}
+
 spec fn is_isolated(register: Register, circuit: Str) -> Bool {
   any id, _ in register.reports { shows_isolation(register, circuit, id) }
 }
 
-pub spec fn must_refuse(register: Register, author: Str, circuit: Str?, action: Action) -> Bool {
+pub spec fn must_refuse(
+  register: Register,
+  author: Str,
+  peers: [DeviceName],
+  circuit: Str?,
+  action: Action,
+) -> Bool {
   match action {
     :isolated => false
-    :restored => any id, _ in register.reports { has_lock(register, circuit, id) }
+    :restored => is_locked(register, circuit)
+      or (has_sign_off(register.reports, author) and not peers.is_empty())
     :locked => is_locked_by(register, circuit, author)
       or not (circuit is some(name) and is_isolated(register, name))
     :unlocked => not is_locked_by(register, circuit, author)
@@ -94,9 +105,15 @@ pub spec fn must_refuse(register: Register, author: Str, circuit: Str?, action: 
 }
 
 // Returns why this register's device won't make the report, if it won't.
-pub fn refusal_for(register: Register, author: Str, circuit: Str?, action: Action) -> Refusal? {
+pub fn refusal_for(
+  register: Register,
+  author: Str,
+  peers: [DeviceName],
+  circuit: Str?,
+  action: Action,
+) -> Refusal? {
   require action.suits(circuit)
-  claim (result is not none) == must_refuse(register, author, circuit, action)
+  claim (result is not none) == must_refuse(register, author, peers, circuit, action)
 
   // The reason is the right one.
   claim if result is some(refusal) {
@@ -106,7 +123,8 @@ pub fn refusal_for(register: Register, author: Str, circuit: Str?, action: Actio
       :not_locked => action == :unlocked
       :locked(owners) => action == :restored
         and every owner: DeviceName { owners.has(owner) == is_locked_by(register, circuit, owner) }
-      :signed_off => action == :signed_off and has_sign_off(register.reports, author)
+      :signed_off => has_sign_off(register.reports, author)
+        and (action == :signed_off or (action == :restored and not is_locked(register, circuit)))
       :still_locked(circuits) => action == :signed_off
         and not has_sign_off(register.reports, author)
         and every name: Circuit { circuits.has(name) == is_locked_by(register, name, author) }
@@ -121,6 +139,9 @@ pub fn refusal_for(register: Register, author: Str, circuit: Str?, action: Actio
     :locked if status_of(register, name) is not :isolated(_) => :possibly_live
     :unlocked if not owners.has(author) => :not_locked
     :restored if not owners.is_empty() => :locked(owners)
+    // A peer may be shown SAFE TO WORK without this device's word, under a lock that it has never
+    // heard of.
+    :restored if register.signed_off.has(author) and not peers.is_empty() => :signed_off
     else => none
   }
 }

@@ -165,7 +165,7 @@ pub fn Node.safety(self, circuit: Str) -> Safety {
 // Records an electrician's report, and tells the peers. Returning it confirms that it's saved.
 pub fn Node.record(edit self, circuit: Str?, action: Action, clock: Moment) -> Report {
   require action.suits(circuit)
-  spec is_refused = must_refuse(old @register, old @name, circuit, action)
+  spec is_refused = must_refuse(old @register, old @name, old @peers, circuit, action)
   claim before Radio.send(_, message) {
     last journal.save(saved) returned _ and identical(saved, message.news)
   }
@@ -210,11 +210,11 @@ pub fn Node.record(edit self, circuit: Str?, action: Action, clock: Moment) -> R
   claim fails == (old @is_stopped or is_refused or journal.save failed _)
   claim if is_refused { journal.save never called }
   claim if is_refused and not old @is_stopped {
-    fails Refusal(reason) and refusal_for(old @register, @name, circuit, action) == reason
+    fails Refusal(reason) and refusal_for(old @register, @name, @peers, circuit, action) == reason
   }
 
   if @is_stopped { fail Stopped {} }
-  if refusal_for(@register, @name, circuit, action) is some(refusal) { fail refusal }
+  if refusal_for(@register, @name, @peers, circuit, action) is some(refusal) { fail refusal }
   report = @register.draft(@name, circuit, action, clock)
   news = News { reports: [report], known: @register.known }
   @learn(news)

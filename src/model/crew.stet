@@ -97,7 +97,8 @@ pub fn Crew.record(
   cut: PowerCut?,
 ) -> Report? {
   require @devices.has(name), action.suits(circuit)
-  spec is_refused = must_refuse(old @devices[name].node.register, name, circuit, action)
+  spec author = old @devices[name].node
+  spec is_refused = must_refuse(author.register, name, author.peers, circuit, action)
   claim succeeds and (result is none) == (cut is not none or is_refused)
   claim if is_refused { has_same_reports(old @devices, @devices) }
   claim succeeds

@@ -68,7 +68,7 @@ pub fn Device.record(
 ) -> (Report?, List<Packet>) {
   require action.suits(circuit)
   spec before = old @node.register
-  spec is_refused = must_refuse(before, old @node.name, circuit, action)
+  spec is_refused = must_refuse(before, old @node.name, old @node.peers, circuit, action)
 
   // A crash can't make it use an id again.
   claim every id, _ in @node.register.reports {
@@ -191,7 +191,7 @@ fn call_record(
 ) -> (News, Report?, List<Packet>) {
   require action.suits(circuit)
   spec before = old node.register
-  spec is_refused = must_refuse(before, old node.name, circuit, action)
+  spec is_refused = must_refuse(before, old node.name, old node.peers, circuit, action)
   proved require holds(disk.contents, entries) and is_whole(disk.contents) and not node.is_stopped
   claim node.name == old node.name and node.peers == old node.peers
   claim node.is_stopped == (old disk.cut_after is not none and not is_refused)
@@ -220,7 +220,7 @@ fn call_record(
   }
 
   draft = node.register.draft(node.name, circuit, action, clock)
-  is_allowed = refusal_for(node.register, node.name, circuit, action) is none
+  is_allowed = refusal_for(node.register, node.name, node.peers, circuit, action) is none
   news = if is_allowed { News { reports: [draft], known: node.register.known } } else { News {} }
   var outbox = Outbox {}
   confirmed: Report? = with Storage = edit disk, Radio = edit outbox {

@@ -150,6 +150,13 @@ fn play_moves(moves: [Move], seed: Int) -> World {
   play(Scenario { crew: ["ann", "bob", "cy"], circuits: ["oven", "lights"], steps }, seed, _ => {})
 }
 
+// Most long lists have early sign-offs, which stop restorations. So each is also tried without
+// them.
+fn each_version(moves: [Move]) -> List<Move> {
+  has_sign_offs = each(true, false)
+  moves.filter(move => has_sign_offs or move is not :record(_, _, :signed_off))
+}
+
 fn World.screens(self) -> List<(List<Status>, Locks)> {
   @crew.map(device => (@circuits.map(circuit => @status(device, circuit)), @locks(device)))
 }
@@ -158,11 +165,12 @@ test "whatever happens, no rule is broken and the devices end up agreeing" (
   moves: List<Move>,
   seed: Int,
 ) {
-  screens = play_moves(moves, seed).screens()
+  screens = play_moves(each_version(moves), seed).screens()
   expect screens.all(screen => screen == screens[0])
 }
 
 test "with every clock set right, the same things are shown" (moves: List<Move>, seed: Int) {
-  on_time = moves.filter(move => move is not :set_clock_error(_, _))
-  expect play_moves(moves, seed).screens() == play_moves(on_time, seed).screens()
+  played = each_version(moves)
+  on_time = played.filter(move => move is not :set_clock_error(_, _))
+  expect play_moves(played, seed).screens() == play_moves(on_time, seed).screens()
 }
