@@ -177,13 +177,18 @@ fn owners_of(register: Register, circuit: Str) -> List<DeviceName> {
   owners
 }
 
-// Returns the word that the device lacks for anyone's locks, since it may have to pass that on.
+// The device has this word, or holds the sign-off of whoever would give it.
+spec fn has_word_or_sign_off(register: Register, word: Word) -> Bool {
+  register.word.has(word) or has_sign_off(register.reports, word.from)
+}
+
+// Returns the word that the device needs for anyone's locks, since it may have to pass that on.
 pub fn awaited_word(register: Register, peers: [DeviceName]) -> List<Word> {
   claim every id, report in register.reports {
     every peer in peers {
       word = Word { lock: id, from: peer }
       if has_lock(register, report.circuit, id) and peer != id.author {
-        register.word.has(word) or result.has(word)
+        has_word_or_sign_off(register, word) or result.has(word)
       }
     }
   }
@@ -194,7 +199,10 @@ pub fn awaited_word(register: Register, peers: [DeviceName]) -> List<Word> {
     invariant every done, lock in locks {
       every from in peers {
         word = Word { lock, from }
-        _rest.has(done) or from == lock.author or register.word.has(word) or awaited.has(word)
+        _rest.has(done)
+          or from == lock.author
+          or has_word_or_sign_off(register, word)
+          or awaited.has(word)
       }
     }
 
@@ -207,7 +215,8 @@ pub fn awaited_word(register: Register, peers: [DeviceName]) -> List<Word> {
 // A lock's owner has always saved it, so nobody waits for the owner's word.
 fn awaited_for(register: Register, peers: [DeviceName], lock: ReportId) -> List<Word> {
   claim every from in peers {
-    from == lock.author or register.word.has(Word { lock, from }) or result.has(Word { lock, from })
+    word = Word { lock, from }
+    from == lock.author or has_word_or_sign_off(register, word) or result.has(word)
   }
 
   silent = silent_peers(register, peers, lock).filter(from => from != lock.author)
@@ -216,11 +225,12 @@ fn awaited_for(register: Register, peers: [DeviceName], lock: ReportId) -> List<
 
 pub type Safety = no_lock | possibly_live | waiting(peers: List<DeviceName>) | safe(lock: ReportId)
 
-// The device shows the circuit as isolated, has this lock on it, and has word of it from each peer.
+// The device shows the circuit as isolated, has this lock on it, and has word of it from each peer
+// whose sign-off it doesn't hold.
 pub spec fn is_safe(register: Register, peers: [DeviceName], circuit: Str, lock: ReportId) -> Bool {
   has_lock(register, circuit, lock)
     and is_isolated(register, circuit)
-    and every from in peers { register.word.has(Word { lock, from }) }
+    and every from in peers { has_word_or_sign_off(register, Word { lock, from }) }
 }
 
 // Returns whether it's safe for the owner of this register's device to work on the circuit.
@@ -242,7 +252,7 @@ pub fn safety_of(register: Register, owner: Str, peers: [DeviceName], circuit: S
   claim if result is :waiting(listed) {
     every lock, _ in register.reports {
       if lock.author == owner and has_lock(register, circuit, lock) {
-        listed == peers.filter(from => not register.word.has(Word { lock, from }))
+        listed == peers.filter(from => not has_word_or_sign_off(register, Word { lock, from }))
       }
     }
   }
@@ -254,5 +264,7 @@ pub fn safety_of(register: Register, owner: Str, peers: [DeviceName], circuit: S
 }
 
 fn silent_peers(register: Register, peers: [DeviceName], lock: ReportId) -> List<DeviceName> {
-  peers.filter(from => not register.word.has(Word { lock, from }))
+  peers.filter(
+    from => not (register.word.has(Word { lock, from }) or register.signed_off.has(from))
+  )
 }

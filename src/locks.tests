@@ -101,3 +101,29 @@ test "it's safe with a lock, an isolation and each peer's word for that very loc
   write(edit ann, "bob", :restored)
   expect safety_for_ann(ann) == :possibly_live
 }
+
+test "a sign-off that's held stands in for word of any lock, old or new" {
+  var ann = Register.new(), cy = Register.new()
+  write(edit ann, "ann", :isolated)
+  first = write(edit ann, "ann", :locked).id
+  ann.merge(News { reports: [sign_off(edit cy, "cy")] })
+  expect safety_for_ann(ann) == :waiting(["bob"])
+  expect awaited_word(ann, ["cy", "bob"]) == [Word { lock: first, from: "bob" }]
+  ann.merge(News { word: [Word { lock: first, from: "bob" }] })
+  expect safety_for_ann(ann) == :safe(first)
+
+  // Her own sign-off lets nobody else off.
+  write(edit ann, "ann", :unlocked)
+  sign_off(edit ann, "ann")
+  write(edit ann, "ann", :locked)
+  expect safety_for_ann(ann) == :waiting(["bob"])
+}
+
+test "a sign-off reveals a restoration that was made before it" {
+  var ann = Register.new(), cy = Register.new()
+  write(edit ann, "ann", :isolated)
+  write(edit ann, "ann", :locked)
+  write(edit cy, "cy", :restored)
+  ann.merge(News { reports: [sign_off(edit cy, "cy")] })
+  expect safety_of(ann, "ann", ["cy"], "oven") == :possibly_live
+}

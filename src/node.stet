@@ -227,7 +227,7 @@ pub fn Node.ask_peers(self) {
   claim fails == @is_stopped
   claim if succeeds { has_told_each(@peers) } else { Radio.send never called }
 
-  // It asks for all but the reports that it holds and for the word that it lacks, and says which
+  // It asks for all but the reports that it holds and for the word that it needs, and says which
   // reports it knows of.
   claim before Radio.send(_, message) {
     message.request is some(request)

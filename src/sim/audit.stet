@@ -34,6 +34,7 @@ pub type Audit {
   // Each circuit's isolations and restorations.
   by_circuit: Map<Circuit, List<Size>> = Map(),
   locks_and_unlocks: List<Size> = [],
+  sign_offs: Map<DeviceName, Size> = Map(),
   accounts: Map<DeviceName, Account>,
 }
 
@@ -59,7 +60,7 @@ pub fn Audit.note_report(edit self, name: Str, circuit: Str?, action: Action, cl
   match action {
     :isolated | :restored => @by_circuit.get_or_insert(circuit_of(circuit), []).push(position)
     :locked | :unlocked => @locks_and_unlocks.push(position)
-    :signed_off => {}
+    :signed_off => @sign_offs[name] = position
   }
 
   account.held.add(position)
@@ -129,23 +130,28 @@ pub fn Audit.expected_safety(self, name: Str, circuit: Str, lock: ReportId) -> S
   if silent.is_empty() { :safe(lock) } else { :waiting(silent) }
 }
 
-// Returns whether every device has really saved the lock, and the isolation follows every
-// restoration of the circuit that any of them has saved. It goes by what happened, and not by
-// anyone's word.
+// Returns whether every device has really saved the lock or its own sign-off, and the isolation
+// follows every restoration of the circuit that any of them has saved. It goes by what happened,
+// and not by anyone's word.
 pub fn Audit.protects(self, circuit: Str, lock: ReportId, isolation: ReportId) -> Bool {
   had_seen = @facts[@positions[isolation]].had_seen
-  @accounts.all((_, account) => account.held.has(@positions[lock]))
+  @accounts.all((name, account) => account.held.has(@positions[lock]) or @sign_offs.has(name))
     and @by_circuit[circuit].all(at => @facts[at].action != :restored or had_seen.has(at))
 }
 
-// Returns whether any lock that the device has is still without some other device's word.
+// Returns whether any lock that the device has still needs some other device's word.
 pub fn Audit.lacks_word(self, name: Str) -> Bool {
   @expected_locks(name).any((_, id) => not @yet_to_answer(name, id).is_empty())
 }
 
 fn Audit.yet_to_answer(self, name: Str, lock: ReportId) -> List<DeviceName> {
   others = @accounts.keys().filter(other => other != name and other != lock.author)
-  others.filter(from => not @accounts[name].word.has(Word { lock, from }))
+  silent = others.filter(from => not @accounts[name].word.has(Word { lock, from }))
+  silent.filter(from => not @holds_sign_off(name, from))
+}
+
+fn Audit.holds_sign_off(self, name: Str, author: Str) -> Bool {
+  @sign_offs.get(author) is some(position) and @accounts[name].held.has(position)
 }
 
 // Returns whether the register has exactly the reports and word that have reached the device's

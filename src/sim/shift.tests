@@ -97,3 +97,18 @@ test "locks break no rule, whatever the crew and the network" (
   shift = Shift { devices, circuits: 1, reports: 30, conditions, has_locks: true }
   expect play(shift.scenario(seed), seed, _ => {}).violation is none
 }
+
+test "sign-offs that are slipped into a shift break no rule" (
+  devices: Devices,
+  loss: Percent,
+  seed: Int,
+) {
+  conditions = Conditions { ..rough, loss }
+  shift = Shift { devices, circuits: 1, reports: 30, conditions, has_locks: true }
+  var made_up = shift.scenario(seed), rng = random.stream(seed, 2)
+  for name in copy made_up.crew {
+    made_up.steps.insert(rng.below(made_up.steps.size), :record(name, none, :signed_off))
+  }
+
+  expect play(made_up, seed, _ => {}).violation is none
+}

@@ -184,6 +184,27 @@ test "a sign-off that's whole on one disk reaches everyone, in the seven seconds
   expect world.devices.all((_, device) => device.node?.register.reports.size == count)
 }
 
+// Ann is shown SAFE TO WORK, under a lock that Cy's device has never heard of.
+fn locked_after_cy_left() -> World {
+  var world = three_devices()
+  world.sign_off("cy")
+  world.wait(1)
+  world.network.set_online("cy", false)
+  world.must_record("ann", :isolated)
+  world.must_record("ann", :locked)
+  world.wait(10)
+  world
+}
+
+test "someone who has signed off can't restore a circuit behind a worker's back" {
+  var world = locked_after_cy_left()
+  if each(true, false) { world.crash("cy") }
+  world.restart("cy")
+  if each(true, false) { world.crash_during_save("cy", 100) }
+  expect world.record("cy", "oven", :restored) fails :signed_off
+  expect world.safety("ann", "oven") is :safe(_) and world.violation is none
+}
+
 // The tests below sabotage a device, to show that the audit would notice a faulty one.
 
 test "the audit notices a saved report that's lost in a crash" {
@@ -335,4 +356,11 @@ test "the audit notices a restoration that's saved, even unconfirmed, while it's
   if each(true, false) { world.crash_during_save("bob", 100) }
   _ = world.record("bob", "oven", :restored)
   expect world.violation == :restored_while_safe("bob", "oven", "ann")
+}
+
+test "the audit notices one from a device that has forgotten its sign-off, too" {
+  var world = locked_after_cy_left()
+  world.devices["cy"].node = with Storage = SimulatedDisk {} { Node.start("cy", ["ann", "bob"]) }
+  _ = world.record("cy", "oven", :restored)
+  expect world.violation == :restored_while_safe("cy", "oven", "ann")
 }
