@@ -157,7 +157,12 @@ fn circuits_locked_by(register: Register, owner: Str) -> List<Circuit> {
     result.has(circuit) == is_locked_by(register, circuit, owner)
   }
 
-  locks_in(register).keys().filter(lock => lock.owner == owner).map(lock => lock.circuit)
+  own = locks_in(register).keys().filter(lock => lock.owner == owner)
+  prove every circuit: Circuit {
+    own.has(Lock { circuit, owner }) == is_locked_by(register, circuit, owner)
+  }
+
+  own.map(lock => lock.circuit)
 }
 
 fn owners_of(register: Register, circuit: Str) -> List<DeviceName> {

@@ -49,6 +49,8 @@ pub type Register {
   }
 
 pub spec fn has_sign_off(reports: Map<ReportId, Report>, name: Str) -> Bool {
+  opaque
+
   any id, report in reports { id.author == name and report.action == :signed_off }
 }
 

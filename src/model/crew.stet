@@ -10,6 +10,7 @@ import ./evidence {
   adds_only, backs_word, fits, forgets_nothing, holds_report, includes, is_same, respects_locks,
 }
 import ./protection { has_reliable_word, is_fair_step, is_reliable_news }
+import ./signing_off { restores_before_leaving }
 
 pub type Devices = Map<DeviceName, Device>
 
@@ -32,6 +33,11 @@ pub type Crew {
   // stop.
   claim every _, device in @devices { has_reliable_word(device.node.register, @devices) }
   claim every packet in @packets { is_reliable_news(packet.message.news, @devices) }
+
+  // Nobody who has a peer makes a restoration after signing off.
+  claim every name, device in @devices {
+    device.node.peers.is_empty() or restores_before_leaving(name, device.node.register)
+  }
 
   // Nothing fails, and no device ever loses or changes a report.
   claim every method { succeeds and none_forgets(old @devices, @devices) }
@@ -127,6 +133,7 @@ pub fn Crew.restart(edit self, name: Str) {
     News {},
     @devices,
   )
+  proof signing_off.writing_nothing(name, @devices[name].node.register, device.node.register)
   @update(device, [])
 }
 
@@ -160,6 +167,7 @@ pub fn Crew.deliver(edit self, at: Size, cut: PowerCut?) {
   spec before = device.node.register
   sent = device.receive(packet.message, cut)
   proof protection.taking_word_in(before, device.node.register, packet.message.news, @devices)
+  proof signing_off.writing_nothing(device.node.name, before, device.node.register)
   @update(device, sent)
 }
 
@@ -181,6 +189,7 @@ fn Crew.update(edit self, device: Device, sent: [Packet]) {
   proved require device.node.peers == @devices[name].node.peers
   proved require every packet in sent { includes(register, packet.message.news) }
   proved require respects_locks(name, @devices[name].node.register, register)
+  proved require device.node.peers.is_empty() or restores_before_leaving(name, register)
   proved require has_reliable_word(register, @devices)
   proved require every packet in sent { backs_word(name, register, packet.message.news) }
   claim @devices.has(name) and identical(@devices[name], device)
@@ -192,6 +201,11 @@ fn Crew.update(edit self, device: Device, sent: [Packet]) {
   spec later = @devices
   prove none_forgets(earlier, later)
   prove is_genuine(register, later)
+  prove every _, kept in earlier { is_genuine(kept.node.register, later) } by {
+    register_stays_genuine(kept.node.register, earlier, later)
+  }
+
+  prove every _, each_device in later { is_genuine(each_device.node.register, later) }
   prove every packet in @packets { is_genuine_news(packet.message.news, later) } by {
     news_stays_genuine(packet.message.news, earlier, later)
   }
@@ -214,6 +228,12 @@ fn Crew.update(edit self, device: Device, sent: [Packet]) {
   }
 
   @packets.extend(sent)
+}
+
+proof fn register_stays_genuine(register: Register, earlier: Devices, later: Devices) {
+  require is_genuine(register, earlier), none_forgets(earlier, later)
+
+  claim is_genuine(register, later)
 }
 
 proof fn news_stays_genuine(news: News, earlier: Devices, later: Devices) {

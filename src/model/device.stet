@@ -11,6 +11,7 @@ import ./evidence {
   adds_only, backs_word, fits, forgets_nothing, has_unique_ids, holds_report, includes, is_saved_as,
   respects_locks, takes_word_from,
 }
+import ./signing_off { restores_before_leaving }
 
 // The power fails after this many bytes of a save, and then during each of these restarts.
 pub data PowerCut { during_save: Size, during_restarts: List<Size> = [] }
@@ -82,6 +83,10 @@ pub fn Device.record(
   // Not even a report that isn't confirmed gets past a refusal.
   claim if is_refused { forgets_nothing(@node.register, before) }
   claim respects_locks(@node.name, before, @node.register)
+  claim if not @node.peers.is_empty() and restores_before_leaving(@node.name, before) {
+    restores_before_leaving(@node.name, @node.register)
+  }
+
   claim every word in @node.register.word { before.word.has(word) }
   claim succeeds and every packet in result.1 { packet.message.news.word is none }
 
@@ -100,6 +105,10 @@ pub fn Device.record(
     proof_only(Attempt { register: before, contents: was, entries: @entries, news }),
   )
   proof evidence.allowed_news_respects_locks(@node.name, before, @node.register, news)
+  proof if not @node.peers.is_empty() {
+    signing_off.writing_a_report(@node.name, before, @node.register, news)
+  }
+
   (confirmed, sent)
 }
 
@@ -205,6 +214,7 @@ fn call_record(
         and report.circuit == circuit
         and report.action == action
         and not before.known.has(report.id)
+        and (every id: ReportId { report.history.has(id) == before.reports.has(id) })
         and (result.1 is none or identical(result.1, some(report)))
     }
 

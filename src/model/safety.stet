@@ -2,11 +2,12 @@
 import /src/agreement { say_the_same }
 import /src/history { ReportId }
 import /src/locks { has_lock, is_safe }
-import /src/register { Word }
+import /src/register { Word, has_sign_off }
 import /src/report { Report }
 import ./crew { Crew, has_same_reports, ids_are_unique, is_original }
 import ./device { PowerCut }
-import ./protection { held_lock_is_on, is_reliable }
+import ./protection { has_reliable_word, held_lock_is_on, is_reliable }
+import ./signing_off
 
 // While one device shows SAFE TO WORK, the isolation that it shows follows every restoration of
 // that circuit that any device has saved.
@@ -48,7 +49,7 @@ pub fn try_to_restore(
   claim succeeds and not result and has_same_reports(old crew.devices, crew.devices)
 
   proof if crew.devices[worker].node.safety(circuit) is :safe(lock) {
-    every_device_has_the_lock(crew, worker, circuit, lock, restorer)
+    has_the_lock_or_has_left(crew, worker, circuit, lock, restorer)
   }
 
   crew.record(restorer, circuit, :restored, clock, cut) is not none
@@ -60,7 +61,13 @@ spec fn shows_safe(crew: Crew, worker: Str, circuit: Str, lock: ReportId) -> Boo
     and is_safe(crew.devices[worker].node.register, crew.devices[worker].node.peers, circuit, lock)
 }
 
-proof fn every_device_has_the_lock(
+spec fn is_excused(crew: Crew, worker: Str, other: Str) -> Bool {
+  other != worker
+    and crew.devices.has(worker)
+    and has_sign_off(crew.devices[worker].node.register.reports, other)
+}
+
+proof fn has_the_lock_or_has_left(
   crew: Crew,
   worker: Str,
   circuit: Str,
@@ -69,10 +76,15 @@ proof fn every_device_has_the_lock(
 ) {
   require shows_safe(crew, worker, circuit, lock), crew.devices.has(other)
 
-  claim has_lock(crew.devices[other].node.register, circuit, lock)
+  spec theirs = crew.devices[other].node.register
+  claim has_lock(theirs, circuit, lock) or (other != worker and has_sign_off(theirs.reports, other))
 
-  word_is_in(crew, worker, circuit, lock, other)
-  held_lock_is_on(crew.devices[other].node.register, lock, circuit, crew.devices)
+  if is_excused(crew, worker, other) {
+    signing_off.author_has_it_too(other, crew.devices[worker].node.register, theirs)
+  } else {
+    word_is_in(crew, worker, circuit, lock, other)
+    held_lock_is_on(theirs, lock, circuit, crew.devices)
+  }
 }
 
 proof fn restoration_is_held(
@@ -87,14 +99,26 @@ proof fn restoration_is_held(
 
   claim crew.devices[worker].node.register.reports.has(report.id)
 
-  word_is_in(crew, worker, circuit, lock, report.id.author)
-  original = crew.devices[report.id.author].node.register.reports[report.id]
-  prove original.circuit == report.circuit and original.action == :restored
+  authors = crew.devices[report.id.author].node.register
+  if is_excused(crew, worker, report.id.author) {
+    signing_off.reveals_restoration(crew.devices[worker].node.register, authors, report)
+  } else {
+    word_is_in(crew, worker, circuit, lock, report.id.author)
+    original = authors.reports[report.id]
+    prove original.circuit == report.circuit and original.action == :restored
+  }
 }
 
 proof fn word_is_in(crew: Crew, worker: Str, circuit: Str, lock: ReportId, from: Str) {
   require shows_safe(crew, worker, circuit, lock), crew.devices.has(from)
+  require not is_excused(crew, worker, from)
 
   claim from == worker
     or is_reliable(Word { lock, from }, crew.devices[worker].node.register.known, crew.devices)
+
+  mine = crew.devices[worker].node.register
+  prove from == worker or mine.word.has(Word { lock, from })
+  prove every word in mine.word { is_reliable(word, mine.known, crew.devices) } by {
+    unfold has_reliable_word(mine, crew.devices)
+  }
 }

@@ -14,3 +14,16 @@ test "a crew gets to SAFE TO WORK, and then nobody can restore the circuit" {
   expect not try_to_restore(edit team, "ann", "oven", each("ann", "bob", "cy"), now, cut)
   expect team.devices["ann"].node.safety("oven") is :safe(_)
 }
+
+test "it gets there without someone who has signed off, and he can't restore it either" {
+  var team = Crew.new(["ann", "cy"])
+  _ = team.record("cy", none, :signed_off, now, none)
+  settle(edit team)
+  _ = team.record("ann", "oven", :isolated, now, none)
+  _ = team.record("ann", "oven", :locked, now, none)
+  for name in ["ann", "cy"] { team.restart(name) }
+
+  cut: PowerCut? = each(none, PowerCut { during_save: 999 })
+  expect not try_to_restore(edit team, "ann", "oven", "cy", now, cut)
+  expect team.devices["cy"].node.locks().is_empty()
+}
