@@ -118,7 +118,5 @@ proof fn word_is_in(crew: Crew, worker: Str, circuit: Str, lock: ReportId, from:
 
   mine = crew.devices[worker].node.register
   prove from == worker or mine.word.has(Word { lock, from })
-  prove every word in mine.word { is_reliable(word, mine.known, crew.devices) } by {
-    unfold has_reliable_word(mine, crew.devices)
-  }
+  prove every word in mine.word { is_reliable(word, mine.known, crew.devices) }
 }
