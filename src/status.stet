@@ -81,46 +81,64 @@ pub fn status_of(register: Register, circuit: Str) -> Status {
   // A missing report could be about any circuit, so a gap anywhere casts doubt on all of them.
   if not register.held.has_all(register.known) { return :possibly_live(:missing_reports) }
 
-  latest = find_latest(register, circuit) else return :possibly_live(:no_reports)
-  for id, other in register.reports {
-    if other.circuit != circuit or not other.action.is_about_power() { continue }
-    if id != latest.id and not latest.follows(other) { return :possibly_live(:concurrent_reports) }
+  reports = power_reports(register, circuit)
+  latest = find_latest(reports) else return :possibly_live(:no_reports)
+  if reports.any(other => other.id != latest.id and not latest.follows(other)) {
+    return :possibly_live(:concurrent_reports)
   }
 
   if latest.action == :isolated { :isolated(latest.id) } else { :possibly_live(:restored) }
 }
 
-// Of the circuit's isolations and restorations, returns the one that follows the rest, or else any.
-fn find_latest(register: Register, circuit: Str) -> read Report? {
-  claim (result is none) == every _, report in register.reports { not tells_power(report, circuit) }
-  claim if result is some(found) {
+// Returns the circuit's isolations and restorations.
+fn power_reports(register: Register, circuit: Str) -> List<read Report> {
+  claim every found in result {
     tells_power(found, circuit)
       and register.reports.has(found.id)
       and identical(register.reports[found.id], found)
   }
 
   claim every id, report in register.reports {
-    if is_latest(register, circuit, report) { result is some(found) and found.id == id }
+    if tells_power(report, circuit) {
+      any found in result { found.id == id }
+    }
+  }
+
+  var reports = List<read Report>()
+  for _, report in register.reports {
+    if report.circuit == circuit and report.action.is_about_power() { reports.push(report) }
+  }
+
+  reports
+}
+
+// Returns the report that follows the rest, or else any.
+fn find_latest(reports: [read Report]) -> read Report? {
+  claim (result is none) == reports.is_empty()
+  claim if result is some(found) {
+    any report in reports { identical(report, found) }
+  }
+
+  claim every report in reports {
+    if follows_the_rest(report, reports) { result is some(found) and found.id == report.id }
   }
 
   var latest: read Report? = none
-  for _, report in register.reports {
+  for at, report in reports {
+    invariant (latest is none) == (at == 0)
     invariant if latest is some(found) {
-      tells_power(found, circuit)
-        and register.reports.has(found.id)
-        and identical(register.reports[found.id], found)
-    }
-
-    invariant every id, passed in register.reports {
-      if not _rest.has(id) and tells_power(passed, circuit) {
-        latest is some(found) and (found.id == id or not is_latest(register, circuit, passed))
+      (any other in reports { identical(other, found) }) and every passed in reports[..at] {
+        found.id == passed.id or not follows_the_rest(passed, reports)
       }
     }
 
-    if report.circuit != circuit or not report.action.is_about_power() { continue }
     if latest is some(best) and not report.follows(best) { continue }
     latest = report
   }
 
   latest
+}
+
+spec fn follows_the_rest(report: Report, reports: [read Report]) -> Bool {
+  every other in reports { other.id == report.id or report.follows(other) }
 }
