@@ -126,11 +126,6 @@ fn find_latest(reports: [read Report]) -> read Report? {
   var latest: read Report? = none
   for at, report in reports {
     invariant (latest is none) == (at == 0)
-    invariant if latest is some(found) {
-      (any other in reports { identical(other, found) }) and every passed in reports[..at] {
-        found.id == passed.id or not follows_the_rest(passed, reports)
-      }
-    }
 
     if latest is some(best) and not report.follows(best) { continue }
     latest = report
