@@ -51,3 +51,43 @@ with `crew ann cy` and `circuits oven lift`, and `;` stands for a new line.
 8. **A large crew's day takes about a minute, and quiet hours cost time too.** 20 people who isolate, lock,
    unlock and restore 200 circuits over eight hours take 56 to 68 s. README.md's script of 1,000 locks takes
    39 s, or 75 s if it ends with `wait 28800`, in which nothing changes once the last word is in.
+
+## 2027-01-06, a second look, at 1e59b0b
+
+**No bug found.** This review looked where the one above didn't, and adds four gaps to its eight.
+
+### What was tried
+- 3,000 generated scripts against a separate model, which predicted every refusal, report number and line
+  of `show`. Crews of 2 to 7 were split again and again into chains, so reports, word and sign-offs had to
+  be relayed, with up to 50% loss, crashes and torn saves. Nothing differed.
+- Every Unicode character in a device's and a circuit's name, through a lock, a torn save and restarts.
+  Each came back unchanged, unless it separates words or is refused. So did names such as `null` and `01`.
+- Scripts reached through links, a loop of links, `/dev/stdin`, a slow named pipe, and odd file names.
+- 600 random shifts, whose totals of reports and crashes match their stories, and whose outages and clock
+  errors end within 12 reports. Each of `--runs 3` prints the same story as its seed does alone.
+- Delays of up to an hour, 100% loss, 100% repeats, 500 restarts, a day offline, and a chain of 10 devices.
+- Doing what NOTES.md advises after a report that wasn't confirmed.
+
+### For the owner to decide
+Each of these was seen, and breaks no stated rule. The worst come first. Scripts are written as above.
+
+9. **Entering an unconfirmed isolation again, as NOTES.md advises, can hide a restoration.** Ann switches
+   the oven off, and her save is torn. Cy switches it on, and records that. Ann restarts and enters hers again:
+   `crash ann saving 50; isolate ann oven; restore cy oven; restart ann; wait 10; isolate ann oven;
+   lock ann oven; wait 10; show`. She's shown SAFE TO WORK on a live circuit, though Cy's restoration was
+   confirmed and both devices hold it. An isolation follows what the device held when it was entered, and
+   not when the switch was thrown, so any late entry can do this. The line that confirms it doesn't mention
+   the restoration. Unlike in 1 and 2, recording before switching on doesn't help. The advice doesn't tell
+   her to check the switch again first.
+10. **A gap about another circuit withdraws SAFE TO WORK from someone who's already working.**
+    `isolate ann oven; lock ann oven; wait 10; show; offline cy; isolate cy lift; online cy; isolate cy lift;
+    wait 1; offline cy; wait 3600; show` shows Ann SAFE TO WORK, and then `NOT SAFE (possibly live)` until Cy
+    is back, though he has saved her lock and can't restore the oven. It errs on the safe side, but she
+    can't tell it from real danger, and isn't told whose report is missing.
+11. **Long delays take gigabytes, even in a short shift.** `random --devices 10 --reports 1000` takes 20 MB,
+    and 9.4 GB with `--delay 3600`. `random --devices 40` takes 44 MB, and with `--delay 600` it passed
+    10 GB in 13 s, where it was stopped. README.md says that sizes have no limit, but its only
+    figure for memory is 1.8 GB, for 4,000 reports, and it doesn't mention delay. Running out wasn't tried.
+12. **A name may hold an invisible character, so two circuits can look the same.** With `circuits oven oven`,
+    where the second ends in a zero-width space (U+200B), restoring that one and isolating the first shows
+    both `oven  ISOLATED` and `oven  POSSIBLY LIVE (restored)` on every device. The script has to declare both.
