@@ -1,6 +1,8 @@
 import /src/history { ReportId }
 import /src/register { News, Word }
 import ./network { Conditions }
+import ./play { play }
+import ./shift { Shift }
 
 fn three_devices(seed: Int = 1) -> World { World.new(["ann", "bob", "cy"], ["oven"], seed) }
 
@@ -203,6 +205,43 @@ test "someone who has signed off can't restore a circuit behind a worker's back"
   if each(true, false) { world.crash_during_save("cy", 100) }
   expect world.record("cy", "oven", :restored) fails :signed_off
   expect world.safety("ann", "oven") is :safe(_) and world.violation is none
+}
+
+// Returns how this report's confirmation has to end. It's a slow, plain version of the rule, and
+// relies on the audit's check that each history is just what its author's device held.
+fn warning_due(report: Report, all: [Report], crew: [DeviceName]) -> Text {
+  held = all.filter(other => report.history.has(other.id) and other.circuit == report.circuit)
+  switchings = held.filter(other => other.action is :isolated | :restored)
+  var labels = List<Text>()
+  for colleague in crew.filter(name => name != report.id.author) {
+    for theirs in held.filter(other => other.id.author == colleague and other.action == :restored) {
+      if not switchings.any(other => other.history.has(theirs.id)) {
+        labels.push(theirs.id.label())
+      }
+    }
+  }
+
+  if report.action != :isolated or labels.is_empty() { return "" }
+  plural = if labels.size > 1 { "s" } else { "" }
+  "; check the switch, as this overrides restoration{plural} {labels.join(", ")}"
+}
+
+test "every confirmation in a shift names just the restorations that it overrides" (
+  loss: Percent,
+  has_locks: Bool,
+  seed: Int,
+) {
+  conditions = Conditions { loss, repeat: 10, delay: 20 }
+  shift = Shift { devices: 4, circuits: 2, reports: 30, conditions, has_locks }
+  var story = List<Text>()
+  world = play(shift.scenario(seed), seed, line => story.push(line))
+  node = world.devices["device1"].node else panic("every device is up after settling")
+  all = node.register.reports.values()
+  for report in all {
+    for line in story.filter(told => told.contains("saved as {report.id.label()},")) {
+      expect line.ends_with("by its clock{warning_due(report, all, world.crew)}")
+    }
+  }
 }
 
 // The tests below sabotage a device, to show that the audit would notice a faulty one.
