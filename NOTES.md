@@ -29,15 +29,20 @@
 10. A script with no locks, or a shift without `--locks`, prints just what it did before there were locks,
     for the same seed. So it sends the same messages, and saves the same bytes, since a power cut keeps a
     percentage of them. Likewise, a script with no sign-off, or any shift, prints just what it did before
-    there were sign-offs.
+    there were sign-offs. The exception is rule 12's warning.
 11. A device does without someone's word exactly when it holds their sign-off. That goes for every lock, old
     or new, and for the rest of the run.
+12. A confirmed isolation names each restoration of its circuit that someone else made, that the device
+    held, and that no other isolation or restoration of that circuit that it held follows.
 
 ## Other rules
 - A device has "seen" the reports that it holds. One that it has only heard of isn't in the history of
   a report that it writes, so the two are concurrent.
 - A report that wasn't confirmed may or may not be there after a restart. The electrician should
-  enter it again, and shouldn't switch a circuit on until the restoration is confirmed.
+  enter it again, but should check the switch before entering an isolation late or again, and shouldn't
+  switch a circuit on until the restoration is confirmed.
+- An isolation that's whole on the disk but wasn't confirmed names nothing. It still follows the
+  restorations that its device held, so one that's entered after it doesn't name them either.
 - A device whose save fails shows every circuit as possibly live, and does nothing until it restarts.
 - A device won't start if its journal has an unreadable entry, other than a last one with no newline.
 - Nor will it start if it fails to remove that last one. The next restart tries again.

@@ -1,4 +1,4 @@
-// The rule that decides what a device shows for a circuit.
+// The rules that decide what a device shows for a circuit, and what an isolation overrides.
 import ./history { ReportId }
 import ./register { Register }
 import ./report { Report }
@@ -88,6 +88,54 @@ pub fn status_of(register: Register, circuit: Str) -> Status {
   }
 
   if latest.action == :isolated { :isolated(latest.id) } else { :possibly_live(:restored) }
+}
+
+// The device holds this restoration of the circuit, and no other report of its power that follows
+// it.
+spec fn is_standing_restoration(register: Register, circuit: Str, id: ReportId) -> Bool {
+  register.reports.has(id)
+    and register.reports[id].circuit == circuit
+    and register.reports[id].action == :restored
+    and every _, other in register.reports {
+      not (tells_power(other, circuit) and other.follows(register.reports[id]))
+    }
+}
+
+// Returns the colleagues' restorations that this author would override by isolating the circuit
+// now.
+pub fn overridden_by_isolating(register: Register, author: Str, circuit: Str) -> List<ReportId> {
+  claim every id: ReportId {
+    result.has(id) == (id.author != author and is_standing_restoration(register, circuit, id))
+  }
+
+  reports = power_reports(register, circuit)
+  var overridden = List<ReportId>()
+  for at, report in reports {
+    invariant every id in overridden {
+      id.author != author and is_standing_restoration(register, circuit, id)
+    }
+
+    invariant every passed in reports[..at] {
+      if passed.id.author != author and is_standing_restoration(register, circuit, passed.id) {
+        overridden.has(passed.id)
+      }
+    }
+
+    if report.action == :restored
+        and report.id.author != author
+        and not is_followed(report, reports) {
+      overridden.push(report.id)
+    }
+  }
+
+  overridden
+}
+
+fn is_followed(report: Report, reports: [read Report]) -> Bool {
+  claim result == any other in reports { other.follows(report) }
+
+  // The last to arrive usually follows the rest, so a search from that end is short.
+  reports.find_last_where(other => other.follows(report)) is not none
 }
 
 // Returns the circuit's isolations and restorations.

@@ -103,3 +103,18 @@ test "a sign-off says nothing about power, but is a gap when it's missing" {
   ann.merge(News { reports: [leaving] })
   expect status_of(ann, "oven") == :isolated(isolation.id)
 }
+
+test "a restoration stands until a held report of its own circuit's power follows it" {
+  var cy = Register.new()
+  restoration = write(edit cy, "cy", :restored)
+  write(edit cy, "cy", :unlocked)
+  write(edit cy, "cy", :isolated, "lights")
+  sign_off(edit cy, "cy")
+  var ann = holding(cy.reports.values())
+  isolation = write(edit cy, "cy", :isolated)
+  ann.merge(News { known: cy.known })
+  expect overridden_by_isolating(ann, "ann", "oven") == [restoration.id]
+
+  ann.merge(News { reports: [isolation] })
+  expect overridden_by_isolating(ann, "ann", "oven").is_empty()
+}

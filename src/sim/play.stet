@@ -1,7 +1,7 @@
 // Plays a scenario, and tells the story of it.
 import time
 import unicode
-import /src/history { DeviceName }
+import /src/history { DeviceName, ReportId }
 import /src/locks { Lock, Locks, Refusal, Safety }
 import /src/report { Action }
 import /src/status { Status }
@@ -114,12 +114,16 @@ fn take_step(edit world: World, step: Step, say: fn(Str)) {
 // Returns what came of it.
 fn record(edit world: World, device: Str, circuit: Str?, action: Action) -> Text {
   was_up = world.is_up(device)
+  overridden = world.would_override(device, circuit, action)
   confirmed = world.record(device, circuit, action) catch refusal {
     return "refused, as {describe_refusal(refusal, device, world)}"
   }
 
   match confirmed {
-    some(report) => "saved as {report.id.label()}, at {time.time_of_day(report.clock)} by its clock"
+    some(report) => {
+      "saved as {report.id.label()}, at {time.time_of_day(report.clock)} by its clock"
+        + describe_overridden(overridden, world.crew)
+    }
     none if was_up => "not confirmed, as the power failed during the save"
     none => "not saved, as the device is down"
   }
@@ -179,6 +183,13 @@ fn describe_locks(locks: Locks, circuit: Str, crew: [DeviceName]) -> Text {
   if locks.is_empty() { return "" }
   owners = crew.filter(owner => locks.has(Lock { circuit, owner }))
   if owners.is_empty() { "" } else { ", locked by {owners.join(", ")}" }
+}
+
+fn describe_overridden(restorations: [ReportId], crew: [DeviceName]) -> Text {
+  if restorations.is_empty() { return "" }
+  in_order = crew.flat_map(name => restorations.filter(id => id.author == name))
+  noun = if restorations.size == 1 { "restoration" } else { "restorations" }
+  "; check the switch, as this overrides {noun} {in_order.map(id => id.label()).join(", ")}"
 }
 
 fn describe_safety(safety: Safety) -> Text {

@@ -1,12 +1,12 @@
 // A crew's devices, each running a real node, on the simulated network. Each device is
 // audited whenever it learns something or restarts.
 import bitset { BitSet }
-import /src/history { DeviceName }
+import /src/history { DeviceName, ReportId }
 import /src/journal { Damaged, Storage, WriteFailed }
 import /src/locks { Locks, Refusal, Safety }
 import /src/node { Message, Node, Radio, Stopped }
 import /src/report { Action, Circuit, Report }
-import /src/status { Status }
+import /src/status { Status, overridden_by_isolating }
 import ./audit { Audit }
 import ./disk { Percent, SimulatedDisk }
 import ./network { Network, Packet }
@@ -97,6 +97,13 @@ pub fn World.locks(self, name: Str) -> Locks {
 pub fn World.safety(self, name: Str, circuit: Str) -> Safety {
   node = @devices[name].node else return :no_lock
   node.safety(circuit)
+}
+
+// Returns the colleagues' restorations that the device would override by making this report now.
+pub fn World.would_override(self, name: Str, circuit: Str?, action: Action) -> List<ReportId> {
+  node = @devices[name].node else return []
+  (:isolated, some(isolated)) = (action, circuit) else return []
+  overridden_by_isolating(node.register, name, isolated)
 }
 
 // Returns none if the device is down, or goes down before it confirms the report. Fails if the

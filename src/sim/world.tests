@@ -1,4 +1,3 @@
-import /src/history { ReportId }
 import /src/register { News, Word }
 import ./network { Conditions }
 import ./play { play }
