@@ -850,3 +850,20 @@ test "it names a restoration only once the device holds it, even after a restart
     """
   expect_story(script, story)
 }
+
+test "a comment can't make `socket # 1` and `socket # 2` one circuit" with scenarios {
+  steps = "restore ann socket # 1\nisolate ann socket # 2\n"
+  stderr = "panel: line 2: a comment after `circuits` needs a line of its own\n"
+  with_tool(() => {
+    expect run_command("run -", input: "crew ann cy\ncircuits socket # 1 socket # 2\n{steps}")
+      == CommandResult { exit_code: 2, stderr }
+  })
+}
+
+test "nor can it swallow a restoration that follows a lone CR" with scenarios {
+  script = "crew ann cy\ncircuits oven lift\nisolate ann oven\n# back on\rrestore ann oven\n"
+  stderr = "panel: line 4: a stray line break, where a line has to end in LF or CR LF\n"
+  with_tool(() => {
+    expect run_command("run -", input: script) == CommandResult { exit_code: 2, stderr }
+  })
+}
