@@ -67,6 +67,7 @@ table Suffix | text: Str {
   hash       | "#"
   numbered   | "#4"
   spaced     | " #5"
+  apart      | " # 6"
 }
 
 fn name_with(suffixes: [Suffix]) -> Text { "a{suffixes.map(suffix => suffix.text).join("")}" }
@@ -84,6 +85,29 @@ test "names are read just as they're written, or else the script is refused" (
   }
 
   expect parsed == Scenario { crew: [device], circuits: [circuit], steps: [:crash(device)] }
+}
+
+// All that an editor may show as the end of a line, besides LF and CR LF.
+const other_line_ends: List<Text> = ["\r", "\u{b}", "\u{c}", "\u{85}", "\u{2028}", "\u{2029}"]
+
+test "any other line break is refused wherever it is, with its line's number" {
+  var lines: List<Text> = [
+    "# job", "crew ann", "circuits oven", "", "show # now", "restore ann oven",
+  ]
+  index = each(0..lines.size)
+  lines[index].insert(each(0..=lines[index].size), "{each(other_line_ends)} ")
+  expect error_for(lines.join(each("\n", "\r\n"))).starts_with("{index + 1}: a stray line break")
+}
+
+test "so is one that's last in its line, or in the script" {
+  script = "{header}{each("", "show", "# note")}{each(other_line_ends)}{each("", "\r\n")}"
+  expect error_for(script).starts_with("3: a stray line break")
+}
+
+test "a comment may hold anything else, and hides nothing on the next line" (note: Text) {
+  if note.has('\n') or other_line_ends.any(line_end => note.contains(line_end)) { return }
+  expect parse("{header}#{note}\nshow # {note}\r\nrestore ann oven").steps
+    == [:show, :record("ann", "oven", :restored)]
 }
 
 test "no text makes the parser panic" (start: Text, rest: Text) {
