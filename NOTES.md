@@ -29,11 +29,12 @@
 10. A script with no locks, or a shift without `--locks`, prints just what it did before there were locks,
     for the same seed. So it sends the same messages, and saves the same bytes, since a power cut keeps a
     percentage of them. Likewise, a script with no sign-off, or any shift, prints just what it did before
-    there were sign-offs. The exception is rule 12's warning.
+    there were sign-offs. The exceptions are rule 12's warning and the errors for a bad script.
 11. A device does without someone's word exactly when it holds their sign-off. That goes for every lock, old
     or new, and for the rest of the run.
 12. A confirmed isolation names each restoration of its circuit that someone else made, that the device
     held, and that no other isolation or restoration of that circuit that it held follows.
+13. A comment never hides a declared name, or a step that an editor may show on a line of its own.
 
 ## Other rules
 - A device has "seen" the reports that it holds. One that it has only heard of isn't in the history of

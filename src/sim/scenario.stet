@@ -51,6 +51,7 @@ pub fn parse(script: Str) -> Scenario {
 const header_hint = "a script begins with `crew NAME...` and then `circuits NAME...`"
 
 fn Scenario.add_line(edit self, line: Str) {
+  if line.char_list().any(c => is_line_break(c)) { fail BadLine { message: line_break_hint } }
   words = words_before_comment(line)
   if words.is_empty() { return }
   if @crew.is_empty() {
@@ -62,12 +63,27 @@ fn Scenario.add_line(edit self, line: Str) {
   }
 }
 
-// If any # started a comment, `socket #1` and `socket #2` would be read as the same circuit.
+// An editor may show what follows one of these as a new line, though a comment would swallow it.
+fn is_line_break(c: Char) -> Bool {
+  c is '\r' | '\u{b}' | '\u{c}' | '\u{85}' | '\u{2028}' | '\u{2029}'
+}
+
+const line_break_hint = "a stray line break, where a line has to end in LF or CR LF"
+
+// If any # started a comment, `socket #1` and `socket #2` would be read as the same circuit. So
+// would `socket # 1` and `socket # 2`, if the line that declares them could have a comment.
 fn words_before_comment(line: Str) -> List<Str> {
   if line.trim_start().starts_with("#") { return [] }
   var words = List<Str>()
   for word in line.words() {
-    if word == "#" { break }
+    if word == "#" {
+      if words.first() is some(keyword) and keyword is "crew" | "circuits" {
+        fail BadLine { message: "a comment after `{keyword}` needs a line of its own" }
+      }
+
+      break
+    }
+
     if word.has('#') { fail BadLine { message: "`{word}`: {hash_hint}" } }
     words.push(word)
   }

@@ -8,7 +8,7 @@ fn error_for(script: Str) -> Text {
 }
 
 test "comments, blank lines and extra spaces are skipped" {
-  expect parse("# A job\r\ncrew ann  bob\n\n circuits oven # one\nshow")
+  expect parse("# A job\r\ncrew ann  bob\n\n circuits oven\nshow # one")
     == Scenario { crew: ["ann", "bob"], circuits: ["oven"], steps: [:show] }
   expect parse("{header}  #crash ann\n####\nshow\t#").steps == [:show]
 }
@@ -58,6 +58,15 @@ test "a mistake is reported with its line" {
   expect error_for("{header}lock ann oven\nexpect oven dead").ends_with("safe, not_safe")
 }
 
+test "a line that declares names can't have a comment" {
+  note = each(" #", " # one", "\t#\tsee drawing #7")
+  expect error_for("crew ann{note}\ncircuits oven")
+    == "1: a comment after `crew` needs a line of its own"
+  expect error_for("crew ann\n\n circuits oven{note}")
+    == "3: a comment after `circuits` needs a line of its own"
+  expect parse("crew crew\ncircuits circuits\nisolate crew circuits{note}").steps.size == 1
+}
+
 // The ways in which people tell one socket from another.
 table Suffix | text: Str {
   letter     | "é"
@@ -78,7 +87,7 @@ test "names are read just as they're written, or else the script is refused" (
 ) {
   (device, circuit) = (name_with(device_suffixes), name_with(circuit_suffixes))
   note = each("", " # see drawing #7")
-  script = "crew {device}{note}\ncircuits {circuit}{note}\ncrash {device}{note}"
+  script = "crew {device}\n{note}\ncircuits {circuit}\n{note}\ncrash {device}{note}"
   parsed = parse(script) catch _ {
     expect device.has('#') or circuit.has('#')
     return
