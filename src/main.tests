@@ -867,3 +867,12 @@ test "nor can it swallow a restoration that follows a lone CR" with scenarios {
     expect run_command("run -", input: script) == CommandResult { exit_code: 2, stderr }
   })
 }
+
+test "a misspelled expectation lists every choice, though no lock came first" with scenarios {
+  stderr = "panel: line 3: saef isn't one of isolated, no_reports, missing_reports, "
+    + "concurrent_reports, restored, device_down, safe, not_safe\n"
+  with_tool(() => {
+    expect run_command("run -", input: "crew ann cy\ncircuits oven lift\nexpect ann oven saef\n")
+      == CommandResult { exit_code: 2, stderr }
+  })
+}
