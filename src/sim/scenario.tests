@@ -58,6 +58,17 @@ test "a mistake is reported with its line" {
   expect error_for("{header}lock ann oven\nexpect oven dead").ends_with("safe, not_safe")
 }
 
+test "an expectation's error lists just the words that it takes, whatever came before" {
+  start = "{header}{each("", "isolate ann oven", "lock ann oven", "signoff ann")}\n"
+    + "expect {each("oven", "ann oven")}"
+  listed = error_for("{start} dead").trim_prefix("4: dead isn't one of ").split_text(", ").list()
+  steps = listed.map(word => parse("{start} {word}").steps)
+
+  // There's a word for each doubt, for isolated, and for each of the two verdicts on safety.
+  expect steps.size == Doubt.all.size + 3
+  expect steps.all(one => steps.count(other => other == one) == 1)
+}
+
 test "a line that declares names can't have a comment" {
   note = each(" #", " # one", "\t#\tsee drawing #7")
   expect error_for("crew ann{note}\ncircuits oven")
