@@ -154,11 +154,8 @@ fn Scenario.expectation(self, devices: [DeviceName], circuit: Str, word: Str) ->
     return :expect_status(devices, circuit, :possibly_live(doubt))
   }
 
-  // A script with no locks has to print what it always did, even when it's refused.
-  has_locks = @steps.any(step => step is :record(_, _, :locked))
   doubts = Doubt.all.map(doubt => doubt.name).join(", ")
-  others = if has_locks { ", safe, not_safe" } else { "" }
-  fail BadLine { message: "{word} isn't one of isolated, {doubts}{others}" }
+  fail BadLine { message: "{word} isn't one of isolated, {doubts}, safe, not_safe" }
 }
 
 fn percent(word: Str) -> Percent { Percent(number(word, 0, 100)) }

@@ -54,7 +54,7 @@ test "a mistake is reported with its line" {
   expect error_for("{header}isolate ann") == "3: `isolate ann` isn't a step"
   expect error_for("{header}expect oven dead")
     .starts_with("3: dead isn't one of isolated, no_reports")
-  expect error_for("{header}expect oven dead").ends_with("device_down")
+  expect error_for("{header}expect oven dead").ends_with("device_down, safe, not_safe")
   expect error_for("{header}lock ann oven\nexpect oven dead").ends_with("safe, not_safe")
 }
 
