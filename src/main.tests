@@ -876,3 +876,83 @@ test "a misspelled expectation lists every choice, though no lock came first" wi
       == CommandResult { exit_code: 2, stderr }
   })
 }
+
+test "a sign-off brings the report that its author made while he had no signal" with scenarios {
+  script = """
+    crew ann cy
+    circuits oven lift
+    isolate ann oven
+    wait 6
+    offline cy
+    isolate cy lift
+    online cy
+    signoff cy
+    wait 1
+    offline cy
+    wait 3600
+    lock ann oven
+    show
+    expect ann oven safe
+    """
+  story = """
+       0s  ann reports oven isolated: saved as ann#1, at 08:00:00 by its clock
+       6s  cy goes offline
+       6s  cy reports lift isolated: saved as cy#1, at 08:00:06 by its clock
+       6s  cy goes online
+       6s  cy signs off: saved as cy#2, at 08:00:06 by its clock
+       7s  cy goes offline
+    3607s  ann reports oven locked: saved as ann#2, at 09:00:07 by its clock
+           | oven  ISOLATED (ann#1), locked by ann  on ann
+           | oven  ISOLATED (ann#1)                 on cy
+           | lift  ISOLATED (cy#1)                  on every device
+           | ann's lock on oven: SAFE TO WORK
+    3607s  all faults end, and messages flow again
+           | oven  ISOLATED (ann#1), locked by ann  on every device
+           | lift  ISOLATED (cy#1)                  on every device
+           | ann's lock on oven: SAFE TO WORK
+    ok: every device agrees and holds 4 saved reports, and none broke a rule
+
+    """
+  expect_story(script, story)
+}
+
+test "it brings other people's reports too, and they survive a restart" with scenarios {
+  script = """
+    crew ann bob cy
+    circuits oven lift
+    isolate ann oven
+    wait 11
+    cut ann bob
+    restore bob oven
+    isolate bob lift
+    wait 1
+    offline bob
+    signoff cy
+    wait 1
+    offline cy
+    crash ann
+    restart ann
+    show
+    expect ann oven restored
+    expect ann lift isolated
+    """
+  story = """
+       0s  ann reports oven isolated: saved as ann#1, at 08:00:00 by its clock
+      11s  the link between ann and bob is cut
+      11s  bob reports oven restored: saved as bob#1, at 08:00:11 by its clock
+      11s  bob reports lift isolated: saved as bob#2, at 08:00:11 by its clock
+      12s  bob goes offline
+      12s  cy signs off: saved as cy#1, at 08:00:12 by its clock
+      13s  cy goes offline
+      13s  ann crashes
+      13s  ann restarts
+           | oven  POSSIBLY LIVE (restored)  on every device
+           | lift  ISOLATED (bob#2)          on every device
+      13s  all faults end, and messages flow again
+           | oven  POSSIBLY LIVE (restored)  on every device
+           | lift  ISOLATED (bob#2)          on every device
+    ok: every device agrees and holds 4 saved reports, and none broke a rule
+
+    """
+  expect_story(script, story)
+}
