@@ -154,6 +154,14 @@ fn Audit.holds_sign_off(self, name: Str, author: Str) -> Bool {
   @sign_offs.get(author) is some(position) and @accounts[name].held.has(position)
 }
 
+// Returns whether the device holds a sign-off, but lacks a report that its author held at the time.
+pub fn Audit.has_partial_sign_off(self, name: Str) -> Bool {
+  held = @accounts[name].held
+  @sign_offs.any(
+    (_, position) => held.has(position) and not held.has_all(@facts[position].had_seen)
+  )
+}
+
 // Returns whether the register has exactly the reports and word that have reached the device's
 // disk.
 pub fn Audit.has_saved(self, name: Str, register: Register) -> Bool {

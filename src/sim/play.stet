@@ -225,6 +225,7 @@ fn describe_violation(violation: Violation) -> Text {
     :restored_while_safe(device, circuit, worker) => {
       "{device} saved a restoration of {circuit}, while {worker} showed it as SAFE TO WORK"
     }
+    :partial_sign_off(device) => "{device} holds a sign-off, but not every report in its history"
     :damaged_journal(device) => "{device} can't read its own journal"
     :not_caught_up(device) => "{device} still lacks reports, though messages flow again"
     :lacks_word(device) => "{device} still lacks word of a lock, though messages flow again"

@@ -43,6 +43,7 @@ pub type Violation =
   | wrong_locks(device: DeviceName)
   | falsely_safe(device: DeviceName, circuit: Circuit)
   | restored_while_safe(device: DeviceName, circuit: Circuit, worker: DeviceName)
+  | partial_sign_off(device: DeviceName)
   | damaged_journal(device: DeviceName)
   | not_caught_up(device: DeviceName)
   | lacks_word(device: DeviceName)
@@ -262,6 +263,7 @@ fn World.finish_call(edit self, name: Str, take outbox: Outbox) {
 fn World.check(edit self, name: Str) {
   node = @devices[name].node else return
   if not @audit.has_saved(name, node.register) { return @note_violation(:wrong_reports(name)) }
+  if @audit.has_partial_sign_off(name) { return @note_violation(:partial_sign_off(name)) }
 
   for circuit in @circuits {
     shown = node.status(circuit)

@@ -402,3 +402,13 @@ test "the audit notices one from a device that has forgotten its sign-off, too" 
   _ = world.record("cy", "oven", :restored)
   expect world.violation == :restored_while_safe("cy", "oven", "ann")
 }
+
+test "the audit notices a sign-off that comes without its history" {
+  var world = three_devices()
+  world.must_record("cy", :isolated)
+  leaving = world.sign_off("cy") else panic("the device is up")
+  message = Message { news: News { reports: [leaving] } }
+  payload = Parcel { message, sender_knew: world.audit.known_to("cy") }
+  world.deliver(Packet { from: "cy", to: "ann", payload })
+  expect world.violation == :partial_sign_off("ann")
+}
