@@ -1,13 +1,7 @@
 # Notes
 
 ## Open questions
-1. **May someone who has signed off still record a restoration?** The ticket says that he can still record
-   things, but here that would break rule 8. Nobody waits for Cy's word, so Ann may be shown SAFE TO WORK
-   under a lock that his device has never heard of, and it can't tell when that's so. Rule 8 wins, and the
-   restoration is `refused, as cy has signed off`. Someone who hasn't signed off has to record it, so once
-   a whole crew has signed off, nobody can. A crew of one has no lock that it hasn't heard of, and still may.
-2. **Should he be able to put on a lock after signing off?** Here he can, as the ticket says and no rule
-   forbids, though a lock would have stopped the sign-off. If he then goes home, nobody can take it off.
+None.
 
 ## Rules that must always hold
 1. A device shows a circuit as isolated only if it holds an isolation report that follows every other
@@ -35,6 +29,8 @@
 12. A confirmed isolation names each restoration of its circuit that someone else made, that the device
     held, and that no other isolation or restoration of that circuit that it held follows.
 13. A comment never hides a declared name, or a step that an editor may show on a line of its own.
+14. A device that holds a sign-off holds every report in its history, whatever crashes, and however messages
+    are lost, delayed or repeated.
 
 ## Other rules
 - A device has "seen" the reports that it holds. One that it has only heard of isn't in the history of
@@ -68,6 +64,8 @@
   refused.
 - Rule 8 forbids making a new restoration. A device still saves a peer's earlier one while someone is shown
   SAFE TO WORK, and the isolation that's shown already follows it.
+- Once a whole crew of two or more has signed off, nobody can record a restoration.
+- Someone may put on a lock after signing off. If he then goes home, nobody can take it off.
 - If a device that has signed off also has a lock on the circuit, a restoration is refused for the lock.
 - Known limit: an offline device goes on showing a circuit as isolated after someone else restores it, and
   no timeout changes that. Only SAFE TO WORK rules it out, and neither replaces testing for dead.

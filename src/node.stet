@@ -167,7 +167,15 @@ pub fn Node.record(edit self, circuit: Str?, action: Action, clock: Moment) -> R
   require action.suits(circuit)
   spec is_refused = must_refuse(old @register, old @name, old @peers, circuit, action)
   claim before Radio.send(_, message) {
-    last journal.save(saved) returned _ and identical(saved, message.news)
+    last journal.save(saved) returned _
+      and (action == :signed_off or identical(saved, message.news))
+  }
+
+  // A sign-off goes out with every report that the device holds.
+  claim if succeeds and action == :signed_off {
+    every Radio.send(_, message) returned _ {
+      message.news.hands_over(@register) and message.news.word is none
+    }
   }
 
   claim if succeeds {
@@ -216,8 +224,11 @@ pub fn Node.record(edit self, circuit: Str?, action: Action, clock: Moment) -> R
   if @is_stopped { fail Stopped {} }
   if refusal_for(@register, @name, @peers, circuit, action) is some(refusal) { fail refusal }
   report = @register.draft(@name, circuit, action, clock)
-  news = News { reports: [report], known: @register.known }
+  var news = News { reports: [report], known: @register.known }
   @learn(news)
+
+  // Whoever signs off may be gone before anyone can ask him for the reports in its history.
+  if action == :signed_off { news.reports = @register.reports.values() }
   for peer in @peers { Radio.send(peer, Message { news }) }
   report
 }

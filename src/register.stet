@@ -91,6 +91,17 @@ pub spec fn News.catches_up(self, peer_holds: History, register: Register) -> Bo
   identical(@known, register.known) and has_no_others and has_all_lacked
 }
 
+// The news has every report that the register holds, unchanged, and no others.
+pub spec fn News.hands_over(self, register: Register) -> Bool {
+  has_no_others = every report in @reports {
+    register.reports.has(report.id) and identical(register.reports[report.id], report)
+  }
+
+  has_no_others and every id, _ in register.reports {
+    any report in @reports { report.id == id }
+  }
+}
+
 // Returns what a peer that holds these reports needs in order to catch up with this register.
 pub fn Register.news_for(self, peer_holds: History) -> News {
   claim result.catches_up(peer_holds, self) and result.word is none

@@ -185,6 +185,20 @@ test "a sign-off that's whole on one disk reaches everyone, in the seven seconds
   expect world.devices.all((_, device) => device.node?.register.reports.size == count)
 }
 
+test "a sign-off that comes by relay brings its history, even if it was never confirmed" {
+  var world = three_devices(each(0..10))
+  world.network.set_link("ann", "cy", false)
+  world.network.set_online("cy", false)
+  isolation = world.must_record("cy", :isolated)
+  world.network.set_online("cy", true)
+  world.network.conditions = Conditions { loss: 50, repeat: 30, delay: 20 }
+  if each(true, false) { world.crash_during_save("cy", 100) }
+  world.sign_off("cy")
+  world.restart("cy")
+  world.wait(600)
+  expect world.all_show(:isolated(isolation.id))
+}
+
 // Ann is shown SAFE TO WORK, under a lock that Cy's device has never heard of.
 fn locked_after_cy_left() -> World {
   var world = three_devices()
