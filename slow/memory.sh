@@ -17,4 +17,9 @@ expect_megabytes_at_most() {
 expect_megabytes_at_most 2300 --devices 10 --reports 1000 --delay 3600
 expect_megabytes_at_most 340 --devices 20 --delay 600
 
+# Whatever else adds to the messages that are on their way.
+expect_megabytes_at_most 340 --devices 20 --delay 600 --locks
+expect_megabytes_at_most 340 --devices 30 --delay 200
+expect_megabytes_at_most 1300 --devices 20 --delay 600 --repeat 100 --loss 0
+
 exit $code

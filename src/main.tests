@@ -112,6 +112,20 @@ test "a shift with locks goes just as it did before there were sign-offs" with s
   })
 }
 
+test "a shift with long delays goes the same, however its messages are kept" with scenarios {
+  stdout = """
+    reports   114 saved
+    messages  4276 sent, 2249 lost, 2431 delayed, 198 repeated
+    crashes   57, with 34 during a save and 10 during a restart
+    statuses  3228 audited: 352 isolated, 254 concurrent, 2286 with reports missing
+    ok: 3 runs ended in agreement, with no rule broken
+
+    """
+  with_tool(() => {
+    expect run_command("random --locks --delay 100 --runs 3") == CommandResult { stdout }
+  })
+}
+
 fn expect_story(script: Str, stdout: Str) {
   with_tool(() => {
     expect run_command("run -", input: script) == CommandResult { stdout }
