@@ -73,7 +73,7 @@ pub fn Register.draft(self, author: Str, circuit: Str?, action: Action, clock: M
   // It has seen just the reports that are held, and so not those that are only known of.
   claim every id: ReportId { result.history.has(id) == @reports.has(id) }
 
-  Report { id: @known.next_id(author), circuit, action, history: @held, clock }
+  Report { id: @known.next_id(author), circuit, action, history: Frozen.of(@held), clock }
 }
 
 // The news has all that the register knows of, and just those of its reports that the peer lacks.

@@ -13,8 +13,9 @@ pub data Report {
   id: ReportId,
   circuit: Circuit?,
   action: Action,
-  // Every report that the author's device held at the time, on any circuit.
-  history: History,
+  // Every report that the author's device held at the time, on any circuit. It can be large,
+  // and a report may be in thousands of delayed answers at once, so its copies share this.
+  history: Frozen<History>,
   // The time on the author's clock. It's for people to read, and no rule may look at it.
   clock: Moment,
 } where action.suits(circuit)

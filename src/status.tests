@@ -70,7 +70,10 @@ test "reports that each claim to have seen the other settle nothing" {
   var ann = Register.new(), bob = Register.new()
   one = write(edit ann, "ann", :isolated)
   two = write(edit bob, "bob", :restored)
-  looped = holding([Report { ..one, history: bob.held }, Report { ..two, history: ann.held }])
+  looped = holding([
+    Report { ..one, history: Frozen.of(bob.held) },
+    Report { ..two, history: Frozen.of(ann.held) },
+  ])
   expect status_of(looped, "oven") == :possibly_live(:concurrent_reports)
 }
 

@@ -16,7 +16,7 @@ type Fact {
   clock: Moment,
   had_seen: BitSet,
   // A history that was found to match `had_seen`. That's slow, so others are compared with this.
-  checked_history: History? = none,
+  checked_history: Frozen<History>? = none,
 }
 
 fn circuit_of(subject: Str?) -> Str { subject else panic("only a sign-off has no circuit") }
