@@ -224,13 +224,24 @@ pub fn Node.record(edit self, circuit: Str?, action: Action, clock: Moment) -> R
   if @is_stopped { fail Stopped {} }
   if refusal_for(@register, @name, @peers, circuit, action) is some(refusal) { fail refusal }
   report = @register.draft(@name, circuit, action, clock)
-  var news = News { reports: [report], known: @register.known }
+  news = News { reports: [report], known: @register.known }
   @learn(news)
-
-  // Whoever signs off may be gone before anyone can ask him for the reports in its history.
-  if action == :signed_off { news.reports = @register.reports.values() }
-  for peer in @peers { Radio.send(peer, Message { news }) }
+  message = Message { news: news_to_send(news, action, @register) }
+  for peer in @peers { Radio.send(peer, message) }
   report
+}
+
+// Whoever signs off may be gone before anyone can ask him for the reports in its history.
+fn news_to_send(saved: News, action: Action, register: Register) -> News {
+  claim identical(result.known, saved.known)
+  claim if action == :signed_off {
+    result.hands_over(register) and result.word is none
+  } else {
+    identical(result, saved)
+  }
+
+  if action != :signed_off { return saved }
+  News { reports: register.reports.values(), known: saved.known }
 }
 
 // Call this every few seconds. Nothing else is retried, so it's what makes up for lost messages.

@@ -93,6 +93,8 @@ pub spec fn News.catches_up(self, peer_holds: History, register: Register) -> Bo
 
 // The news has every report that the register holds, unchanged, and no others.
 pub spec fn News.hands_over(self, register: Register) -> Bool {
+  opaque
+
   has_no_others = every report in @reports {
     register.reports.has(report.id) and identical(register.reports[report.id], report)
   }

@@ -9,6 +9,7 @@ import ./device { Device, Packet, PowerCut, is_answered, is_request_from }
 import ./evidence {
   adds_only, backs_word, fits, forgets_nothing, holds_report, includes, is_same, respects_locks,
 }
+import ./handover { has_whole_sign_offs, is_complete }
 import ./protection { has_reliable_word, is_fair_step, is_reliable_news }
 import ./signing_off { restores_before_leaving }
 
@@ -38,6 +39,10 @@ pub type Crew {
   claim every name, device in @devices {
     device.node.peers.is_empty() or restores_before_leaving(name, device.node.register)
   }
+
+  // A device that holds a sign-off holds every report in its history.
+  claim every _, device in @devices { has_whole_sign_offs(device.node.register) }
+  claim every packet in @packets { is_complete(packet, @devices) }
 
   // Nothing fails, and no device ever loses or changes a report.
   claim every method { succeeds and none_forgets(old @devices, @devices) }
@@ -118,6 +123,10 @@ pub fn Crew.record(
     News {},
     @devices,
   )
+  prove every packet in sent { is_complete(packet, @devices) } by {
+    handover.announcing(packet, device.node.register, @devices)
+  }
+
   @update(device, sent)
   confirmed
 }
@@ -148,7 +157,12 @@ pub fn Crew.ask_peers(edit self, name: Str) {
   }
 
   device = copy @devices[name]
-  @update(device, device.ask_peers())
+  sent = device.ask_peers()
+  prove every packet in sent { is_complete(packet, @devices) } by {
+    handover.asking(packet, name, @devices)
+  }
+
+  @update(device, sent)
 }
 
 pub fn Crew.deliver(edit self, at: Size, cut: PowerCut?) {
@@ -168,6 +182,11 @@ pub fn Crew.deliver(edit self, at: Size, cut: PowerCut?) {
   sent = device.receive(packet.message, cut)
   proof protection.taking_word_in(before, device.node.register, packet.message.news, @devices)
   proof signing_off.writing_nothing(device.node.name, before, device.node.register)
+  prove handover.arrives_whole(packet.message.news, before)
+  prove every answer in sent { is_complete(answer, @devices) } by {
+    handover.answering(answer, packet, device.node.register, @devices)
+  }
+
   @update(device, sent)
 }
 
@@ -192,6 +211,8 @@ fn Crew.update(edit self, device: Device, sent: [Packet]) {
   proved require device.node.peers.is_empty() or restores_before_leaving(name, register)
   proved require has_reliable_word(register, @devices)
   proved require every packet in sent { backs_word(name, register, packet.message.news) }
+  proved require has_whole_sign_offs(register)
+  proved require every packet in sent { is_complete(packet, @devices) }
   claim @devices.has(name) and identical(@devices[name], device)
   claim every other, kept in old @devices { other == name or identical(@devices[other], kept) }
   claim identical(@packets, old @packets + sent)
@@ -225,6 +246,10 @@ fn Crew.update(edit self, device: Device, sent: [Packet]) {
 
   prove every packet in sent { is_reliable_news(packet.message.news, later) } by {
     protection.giving_word_out(name, packet.message.news, later)
+  }
+
+  prove every packet in @packets + sent { is_complete(packet, later) } by {
+    handover.packet_stays_complete(packet, earlier, later)
   }
 
   @packets.extend(sent)

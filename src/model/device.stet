@@ -11,6 +11,7 @@ import ./evidence {
   adds_only, backs_word, fits, forgets_nothing, has_unique_ids, holds_report, includes, is_saved_as,
   respects_locks, takes_word_from,
 }
+import ./handover { arrives_whole, has_whole_sign_offs, is_announcement }
 import ./signing_off { restores_before_leaving }
 
 // The power fails after this many bytes of a save, and then during each of these restarts.
@@ -90,6 +91,9 @@ pub fn Device.record(
   claim every word in @node.register.word { before.word.has(word) }
   claim succeeds and every packet in result.1 { packet.message.news.word is none }
 
+  claim if has_whole_sign_offs(before) { has_whole_sign_offs(@node.register) }
+  claim succeeds and every packet in result.1 { is_announcement(packet.message, @node.register) }
+
   // Whatever it confirms or sends is on its disk.
   claim succeeds and (result.0 is none) == (cut is not none or is_refused)
   claim succeeds and if result.0 is some(report) { holds_report(@node.register, report) }
@@ -105,6 +109,8 @@ pub fn Device.record(
     proof_only(Attempt { register: before, contents: was, entries: @entries, news }),
   )
   proof evidence.allowed_news_respects_locks(@node.name, before, @node.register, news)
+  proof handover.own_report_arrives_whole(news, before)
+  proof handover.taking_news_in(before, @node.register, news)
   proof if not @node.peers.is_empty() {
     signing_off.writing_a_report(@node.name, before, @node.register, news)
   }
@@ -119,6 +125,9 @@ pub fn Device.receive(edit self, message: Message, cut: PowerCut?) -> List<Packe
   claim adds_only(before, @node.register, message.news)
   claim if cut is none { includes(@node.register, message.news) }
   claim takes_word_from(before, @node.register, message.news)
+  claim if has_whole_sign_offs(before) and arrives_whole(message.news, before) {
+    has_whole_sign_offs(@node.register)
+  }
 
   // Whatever it sends is on its disk.
   claim succeeds and every packet in result { includes(@node.register, packet.message.news) }
@@ -126,6 +135,7 @@ pub fn Device.receive(edit self, message: Message, cut: PowerCut?) -> List<Packe
     and every packet in result { backs_word(@node.name, @node.register, packet.message.news) }
 
   claim succeeds and if cut is none { is_answered(message, @node.register, result) }
+  claim succeeds and every packet in result { is_answer_to(message, @node.register, packet) }
 
   spec was = @disk.contents
   @disk.cut_after = cut?.during_save
@@ -136,6 +146,7 @@ pub fn Device.receive(edit self, message: Message, cut: PowerCut?) -> List<Packe
     cut,
     proof_only(Attempt { register: before, contents: was, entries: @entries, news: message.news }),
   )
+  proof handover.taking_news_in(before, @node.register, message.news)
   sent
 }
 
@@ -155,6 +166,14 @@ pub spec fn is_request_from(message: Message, node: Node) -> Bool {
   message.request is some(request)
     and request.from == node.name
     and identical(request.held, node.register.held)
+    and message.news.reports.is_empty()
+}
+
+pub spec fn is_answer_to(message: Message, register: Register, answer: Packet) -> Bool {
+  message.request is some(request)
+    and answer.to == request.from
+    and answer.message.news.catches_up(request.held, register)
+    and answer.message.request is none
 }
 
 // If the message is a request, its sender either lacks nothing or is sent all that it lacks.
@@ -164,9 +183,7 @@ pub spec fn is_answered(message: Message, register: Register, sent: [Packet]) ->
     return every id, _ in register.reports { request.held.has(id) }
   }
 
-  sent.size == 1
-    and sent[0].to == request.from
-    and sent[0].message.news.catches_up(request.held, register)
+  sent.size == 1 and is_answer_to(message, register, sent[0])
 }
 
 // What a device had before a call, and the news that the call may have tried to save.
@@ -226,7 +243,13 @@ fn call_record(
   }
 
   claim every packet in result.2 {
-    not node.is_stopped and identical(packet.message.news, result.0)
+    not node.is_stopped
+      and is_announcement(packet.message, node.register)
+      and if action == :signed_off {
+        includes(node.register, packet.message.news) and packet.message.news.word is none
+      } else {
+        identical(packet.message.news, result.0)
+      }
   }
 
   draft = node.register.draft(node.name, circuit, action, clock)
@@ -261,6 +284,7 @@ fn call_receive(
   }
 
   claim every packet in result { backs_word(node.name, node.register, packet.message.news) }
+  claim every packet in result { is_answer_to(message, node.register, packet) }
   claim if not node.is_stopped { is_answered(message, node.register, result) }
 
   var outbox = Outbox {}
@@ -286,6 +310,7 @@ fn carry_on(
   claim node.name == old node.name and node.peers == old node.peers
   claim forgets_nothing(before, node.register) and adds_only(before, node.register, attempt.news)
   claim takes_word_from(before, node.register, attempt.news)
+  claim includes(node.register, attempt.news) or forgets_nothing(node.register, before)
   claim if not old node.is_stopped {
     identical(node, old node) and includes(node.register, attempt.news)
   }
