@@ -109,7 +109,6 @@ pub fn Device.record(
     proof_only(Attempt { register: before, contents: was, entries: @entries, news }),
   )
   proof evidence.allowed_news_respects_locks(@node.name, before, @node.register, news)
-  proof handover.own_report_arrives_whole(news, before)
   proof handover.taking_news_in(before, @node.register, news)
   proof if not @node.peers.is_empty() {
     signing_off.writing_a_report(@node.name, before, @node.register, news)

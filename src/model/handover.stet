@@ -54,14 +54,6 @@ pub spec fn is_announcement(message: Message, register: Register) -> Bool {
   message.request is none and (has_no_sign_off or message.news.hands_over(register))
 }
 
-pub proof fn own_report_arrives_whole(news: News, register: Register) {
-  require every report in news.reports {
-    every id: ReportId { report.history.has(id) == register.reports.has(id) }
-  }
-
-  claim arrives_whole(news, register)
-}
-
 pub proof fn taking_news_in(earlier: Register, later: Register, news: News) {
   require forgets_nothing(earlier, later), adds_only(earlier, later, news)
   require includes(later, news) or forgets_nothing(later, earlier)
