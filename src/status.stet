@@ -171,9 +171,10 @@ fn find_latest(reports: [read Report]) -> read Report? {
     if follows_the_rest(report, reports) { result is some(found) and found.id == report.id }
   }
 
+  // The last to arrive is usually the one, and then a single lookup rules out each of the others.
   var latest: read Report? = none
-  for at, report in reports {
-    invariant (latest is none) == (at == 0)
+  for at, report in reverse reports {
+    invariant (latest is none) == (at == reports.size)
 
     if latest is some(best) and not report.follows(best) { continue }
     latest = report
