@@ -1,7 +1,10 @@
 # Notes
 
 ## Open questions
-None.
+1. **Should a restoration still be named once an unconfirmed isolation has overridden it?** After
+   `restore cy oven; wait 10; crash ann saving 100; isolate ann oven; restart ann; isolate ann oven`, Ann is
+   never told of cy#1. Her first isolation is whole on the disk but isn't confirmed, so it names nothing. It
+   follows cy#1, so by rule 12 her second doesn't name that either. Only checking the switch protects her.
 
 ## Rules that must always hold
 1. A device shows a circuit as isolated only if it holds an isolation report that follows every other
@@ -38,8 +41,6 @@ None.
 - A report that wasn't confirmed may or may not be there after a restart. The electrician should
   enter it again, but should check the switch before entering an isolation late or again, and shouldn't
   switch a circuit on until the restoration is confirmed.
-- An isolation that's whole on the disk but wasn't confirmed names nothing. It still follows the
-  restorations that its device held, so one that's entered after it doesn't name them either.
 - A device whose save fails shows every circuit as possibly live, and does nothing until it restarts.
 - A device won't start if its journal has an unreadable entry, other than a last one with no newline.
 - Nor will it start if it fails to remove that last one. The next restart tries again.
