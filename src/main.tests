@@ -970,3 +970,241 @@ test "it brings other people's reports too, and they survive a restart" with sce
     """
   expect_story(script, story)
 }
+
+test "wrong clocks don't settle concurrent reports, and an isolation that follows both does"
+    with scenarios {
+  script = """
+    crew ann cy
+    circuits oven
+    clock ann 7200
+    clock cy -30000
+    restore cy oven
+    isolate ann oven
+    settle
+    show
+    isolate cy oven
+    """
+  story = """
+       0s  ann's clock is now 7200s fast
+       0s  cy's clock is now 30000s slow
+       0s  cy reports oven restored: saved as cy#1, at 23:40:00 by its clock
+       0s  ann reports oven isolated: saved as ann#1, at 10:00:00 by its clock
+       0s  all faults end, and messages flow again
+           | oven  POSSIBLY LIVE (concurrent reports)  on every device
+       7s  cy reports oven isolated: saved as cy#2, at 23:40:07 by its clock
+       7s  all faults end, and messages flow again
+           | oven  ISOLATED (cy#2)  on every device
+    ok: every device agrees and holds 3 saved reports, and none broke a rule
+
+    """
+  expect_story(script, story)
+}
+
+test "a report gets through once the network stops losing it and its link is mended"
+    with scenarios {
+  script = """
+    crew ann cy
+    circuits oven
+    network loss 100 repeat 0 delay 0
+    isolate ann oven
+    wait 30
+    show
+    network loss 0 repeat 100 delay 3
+    cut ann cy
+    wait 30
+    expect cy oven no_reports
+    mend cy ann
+    wait 30
+    show
+    """
+  story = """
+       0s  the network loses 100% of messages, repeats 0% and delays them by up to 0s
+       0s  ann reports oven isolated: saved as ann#1, at 08:00:00 by its clock
+           | oven  ISOLATED (ann#1)            on ann
+           | oven  POSSIBLY LIVE (no reports)  on cy
+      30s  the network loses 0% of messages, repeats 100% and delays them by up to 3s
+      30s  the link between ann and cy is cut
+      60s  the link between cy and ann is mended
+           | oven  ISOLATED (ann#1)  on every device
+      90s  all faults end, and messages flow again
+           | oven  ISOLATED (ann#1)  on every device
+    ok: every device agrees and holds 1 saved report, and none broke a rule
+
+    """
+  expect_story(script, story)
+}
+
+test "a power cut during a restart leaves the device down, and the next restart works"
+    with scenarios {
+  script = """
+    crew ann
+    circuits oven
+    isolate ann oven
+    crash ann saving 50
+    restore ann oven
+    crash ann restarting 50
+    restart ann
+    show
+    restart ann
+    show
+    restore ann oven
+    """
+  story = """
+       0s  ann reports oven isolated: saved as ann#1, at 08:00:00 by its clock
+       0s  ann will lose power 50% of the way through its next save
+       0s  ann reports oven restored: not confirmed, as the power failed during the save
+       0s  ann will lose power 50% of the way through removing a torn save
+       0s  ann fails to restart
+           | oven  POSSIBLY LIVE (device is down)  on every device
+       0s  ann restarts
+           | oven  ISOLATED (ann#1)  on every device
+       0s  ann reports oven restored: saved as ann#2, at 08:00:00 by its clock
+       0s  all faults end, and messages flow again
+           | oven  POSSIBLY LIVE (restored)  on every device
+    ok: every device agrees and holds 2 saved reports, and none broke a rule
+
+    """
+  expect_story(script, story)
+}
+
+test "someone who has signed off can lock and unlock, but can't restore, even after a restart"
+    with scenarios {
+  script = """
+    crew ann cy
+    circuits oven
+    isolate cy oven
+    signoff cy
+    restore cy oven
+    lock cy oven
+    wait 30
+    show
+    restore cy oven
+    unlock cy oven
+    crash cy
+    restart cy
+    restore cy oven
+    wait 30
+    restore ann oven
+    """
+  story = """
+       0s  cy reports oven isolated: saved as cy#1, at 08:00:00 by its clock
+       0s  cy signs off: saved as cy#2, at 08:00:00 by its clock
+       0s  cy reports oven restored: refused, as cy has signed off
+       0s  cy reports oven locked: saved as cy#3, at 08:00:00 by its clock
+           | oven  ISOLATED (cy#1), locked by cy  on every device
+           | cy's lock on oven: SAFE TO WORK
+      30s  cy reports oven restored: refused, as it's locked by cy
+      30s  cy reports oven unlocked: saved as cy#4, at 08:00:30 by its clock
+      30s  cy crashes
+      30s  cy restarts
+      30s  cy reports oven restored: refused, as cy has signed off
+      60s  ann reports oven restored: saved as ann#1, at 08:01:00 by its clock
+      60s  all faults end, and messages flow again
+           | oven  POSSIBLY LIVE (restored)  on every device
+    ok: every device agrees and holds 5 saved reports, and none broke a rule
+
+    """
+  expect_story(script, story)
+}
+
+test "someone who is the whole crew can restore a circuit after signing off" with scenarios {
+  script = """
+    crew ann
+    circuits oven
+    isolate ann oven
+    signoff ann
+    restore ann oven
+    """
+  story = """
+       0s  ann reports oven isolated: saved as ann#1, at 08:00:00 by its clock
+       0s  ann signs off: saved as ann#2, at 08:00:00 by its clock
+       0s  ann reports oven restored: saved as ann#3, at 08:00:00 by its clock
+       0s  all faults end, and messages flow again
+           | oven  POSSIBLY LIVE (restored)  on every device
+    ok: every device agrees and holds 3 saved reports, and none broke a rule
+
+    """
+  expect_story(script, story)
+}
+
+test "an unconfirmed isolation that's whole on the disk overrides a restoration with no warning"
+    with scenarios {
+  script = """
+    crew ann cy
+    circuits oven
+    restore cy oven
+    wait 10
+    crash ann saving 100
+    isolate ann oven
+    restart ann
+    isolate ann oven
+    """
+  story = """
+       0s  cy reports oven restored: saved as cy#1, at 08:00:00 by its clock
+      10s  ann will lose power 100% of the way through its next save
+      10s  ann reports oven isolated: not confirmed, as the power failed during the save
+      10s  ann restarts
+      10s  ann reports oven isolated: saved as ann#2, at 08:00:10 by its clock
+      10s  all faults end, and messages flow again
+           | oven  ISOLATED (ann#2)  on every device
+    ok: every device agrees and holds 3 saved reports, and none broke a rule
+
+    """
+  expect_story(script, story)
+}
+
+test "a gap about another circuit withdraws SAFE TO WORK until it's filled" with scenarios {
+  script = """
+    crew ann cy
+    circuits oven lift
+    isolate ann oven
+    lock ann oven
+    wait 32
+    show
+    offline cy
+    isolate cy lift
+    online cy
+    isolate cy lift
+    wait 1
+    offline cy
+    wait 30
+    show
+    """
+  story = """
+       0s  ann reports oven isolated: saved as ann#1, at 08:00:00 by its clock
+       0s  ann reports oven locked: saved as ann#2, at 08:00:00 by its clock
+           | oven  ISOLATED (ann#1), locked by ann  on every device
+           | lift  POSSIBLY LIVE (no reports)       on every device
+           | ann's lock on oven: SAFE TO WORK
+      32s  cy goes offline
+      32s  cy reports lift isolated: saved as cy#1, at 08:00:32 by its clock
+      32s  cy goes online
+      32s  cy reports lift isolated: saved as cy#2, at 08:00:32 by its clock
+      33s  cy goes offline
+           | oven  POSSIBLY LIVE (reports are missing), locked by ann  on ann
+           | oven  ISOLATED (ann#1), locked by ann                     on cy
+           | lift  POSSIBLY LIVE (reports are missing)                 on ann
+           | lift  ISOLATED (cy#2)                                     on cy
+           | ann's lock on oven: NOT SAFE (possibly live)
+      63s  all faults end, and messages flow again
+           | oven  ISOLATED (ann#1), locked by ann  on every device
+           | lift  ISOLATED (cy#2)                  on every device
+           | ann's lock on oven: SAFE TO WORK
+    ok: every device agrees and holds 4 saved reports, and none broke a rule
+
+    """
+  expect_story(script, story)
+}
+
+test "a script in a file is played as far as the first expectation that isn't met" with scenarios {
+  script = "# The kitchen\r\ncrew ann cy\r\ncircuits oven\r\n\r\n"
+    + "isolate ann oven # see drawing #7\r\n"
+    + "expect ann oven isolated\r\nexpect oven isolated\r\nrestore ann oven\r\n"
+  stdout = "   0s  ann reports oven isolated: saved as ann#1, at 08:00:00 by its clock\n"
+  stderr = "panel: seed 7, at 0s: cy shows oven as POSSIBLY LIVE (no reports), "
+    + "which the script doesn't expect\n"
+  with_tool(() => {
+    scenarios.write_file("job.txt", script)
+    expect run_command("run job.txt --seed 7") == CommandResult { exit_code: 1, stdout, stderr }
+  })
+}
