@@ -5,8 +5,9 @@ import /src/history { DeviceName, ReportId }
 import /src/locks { Lock, Locks, Refusal, Safety }
 import /src/report { Action }
 import /src/status { Status }
+import ./audit { Violation }
 import ./scenario { Expected, Scenario, Step }
-import ./world { Violation, World }
+import ./world { World }
 
 // A rule was broken, or a script's expectation wasn't met.
 pub data Failed { second: Int, message: Text }
@@ -14,12 +15,12 @@ pub data Failed { second: Int, message: Text }
 // Passes each line of the story to `say`. Every scenario ends by settling, to check agreement.
 pub fn play(scenario: Scenario, seed: Int, say: fn(Str)) -> World {
   // A run never passes once the audit has found a broken rule.
-  claim if succeeds { result.violation is none }
+  claim if succeeds { result.audit.violation is none }
 
   var world = World.new(scenario.crew, scenario.circuits, seed)
   for step in scenario.steps + [:settle, :show] {
     take_step(edit world, step, say)
-    if world.violation is some(violation) {
+    if world.audit.violation is some(violation) {
       fail Failed { second: world.network.now, message: describe_violation(violation) }
     }
   }
@@ -42,7 +43,7 @@ fn take_step(edit world: World, step: Step, say: fn(Str)) {
         say(stamped(world.network.now, "{device} loses power during a save"))
       }
 
-      if world.violation is not none { return }
+      if world.audit.violation is not none { return }
     }
     :set_conditions(conditions) => {
       world.network.conditions = conditions

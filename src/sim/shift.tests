@@ -40,7 +40,7 @@ test "the smallest shifts, and the worst networks, end in agreement too" {
   conditions = each(Conditions { loss: 100 }, Conditions { repeat: 100, delay: u32.max_value() })
   has_locks = each(false, true)
   shift = Shift { devices: each(1, 3), circuits: 1, reports: each(0, 20), conditions, has_locks }
-  expect play(shift.scenario(1), 1, _ => {}).violation is none
+  expect play(shift.scenario(1), 1, _ => {}).audit.violation is none
 }
 
 // Returns the most reports that any one fault lasted for, going by the shift's story.
@@ -95,7 +95,7 @@ test "locks break no rule, whatever the crew and the network" (
 ) {
   conditions = Conditions { ..rough, loss }
   shift = Shift { devices, circuits: 1, reports: 30, conditions, has_locks: true }
-  expect play(shift.scenario(seed), seed, _ => {}).violation is none
+  expect play(shift.scenario(seed), seed, _ => {}).audit.violation is none
 }
 
 test "sign-offs that are slipped into a shift break no rule" (
@@ -110,5 +110,5 @@ test "sign-offs that are slipped into a shift break no rule" (
     made_up.steps.insert(rng.below(made_up.steps.size), :record(name, none, :signed_off))
   }
 
-  expect play(made_up, seed, _ => {}).violation is none
+  expect play(made_up, seed, _ => {}).audit.violation is none
 }

@@ -1,6 +1,7 @@
 // Adds up what some runs went through, to show that a pass wasn't an empty one.
+import ./audit { Checks }
 import ./network { Traffic }
-import ./world { Checks, World }
+import ./world { World }
 
 pub data Totals {
   reports: Int = 0,
@@ -20,10 +21,10 @@ pub fn Totals.add(edit self, world: World) {
   @traffic.lost += world.network.traffic.lost
   @traffic.delayed += world.network.traffic.delayed
   @traffic.repeated += world.network.traffic.repeated
-  @checks.total += world.checks.total
-  @checks.isolated += world.checks.isolated
-  @checks.concurrent += world.checks.concurrent
-  @checks.missing += world.checks.missing
+  @checks.total += world.audit.checks.total
+  @checks.isolated += world.audit.checks.isolated
+  @checks.concurrent += world.audit.checks.concurrent
+  @checks.missing += world.audit.checks.missing
 }
 
 pub fn Totals.lines(self) -> List<Text> {

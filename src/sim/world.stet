@@ -1,5 +1,5 @@
-// A crew's devices, each running a real node, on the simulated network. Each device is
-// audited whenever it learns something or restarts.
+// A crew's devices, each running a real node, on the simulated network. It judges nothing itself,
+// but tells the audit what happens, and has it check a device that learns something or restarts.
 import bitset { BitSet }
 import /src/history { DeviceName, ReportId }
 import /src/journal { Damaged, Storage, WriteFailed }
@@ -7,7 +7,7 @@ import /src/locks { Locks, Refusal, Safety }
 import /src/node { Message, Node, Radio, Stopped }
 import /src/report { Action, Circuit, Report }
 import /src/status { Status, overridden_by_isolating }
-import ./audit { Audit }
+import ./audit { Audit, danger_in }
 import ./disk { Percent, SimulatedDisk }
 import ./network { Network, Packet }
 
@@ -37,30 +37,6 @@ Outbox is Radio {
 // Only the audit reads `sender_knew`.
 pub data Parcel { message: Message, sender_knew: BitSet }
 
-pub type Violation =
-  | wrong_status(device: DeviceName, circuit: Circuit, shown: Status, expected: Status)
-  | wrong_reports(device: DeviceName)
-  | wrong_locks(device: DeviceName)
-  | falsely_safe(device: DeviceName, circuit: Circuit)
-  | restored_while_safe(device: DeviceName, circuit: Circuit, worker: DeviceName)
-  | partial_sign_off(device: DeviceName)
-  | damaged_journal(device: DeviceName)
-  | not_caught_up(device: DeviceName)
-  | lacks_word(device: DeviceName)
-
-// How many statuses have been audited, and how many of those were of each telling kind.
-pub data Checks { total: Int = 0, isolated: Int = 0, concurrent: Int = 0, missing: Int = 0 }
-
-fn Checks.count(edit self, status: Status) {
-  @total += 1
-  match status {
-    :isolated(_) => @isolated += 1
-    :possibly_live(:concurrent_reports) => @concurrent += 1
-    :possibly_live(:missing_reports) => @missing += 1
-    :possibly_live(_) => {}
-  }
-}
-
 pub type World {
   pub readonly crew: List<DeviceName>,
   pub readonly circuits: List<Circuit>,
@@ -68,22 +44,35 @@ pub type World {
   pub readonly crashes: Int = 0,
   pub readonly torn_writes: Int = 0,
   pub readonly failed_restarts: Int = 0,
-  pub readonly checks: Checks = Checks {},
   pub readonly audit: Audit,
-  // The first rule that was broken.
-  pub readonly violation: Violation? = none,
   devices: Map<DeviceName, Device>,
 }
 
 // The other methods have to be given names from this crew.
 pub fn World.new(crew: [DeviceName], circuits: [Circuit], seed: Int) -> World {
   devices = Map.of(crew, name => (name, Device {}))
-  var world = World { crew, circuits, network: Network.new(seed), audit: Audit.new(crew), devices }
+  var world = World {
+    crew,
+    circuits,
+    network: Network.new(seed),
+    audit: Audit.new(crew, circuits),
+    devices,
+  }
+
   for name in crew { world.restart(name) }
   world
 }
 
 pub fn World.is_up(self, name: Str) -> Bool { @devices[name].node is not none }
+
+fn World.running_nodes(self) -> List<read Node> {
+  var running = List<read Node>()
+  for _, device in @devices {
+    if device.node is some(node) { running.push(node) }
+  }
+
+  running
+}
 
 pub fn World.status(self, name: Str, circuit: Str) -> Status {
   node = @devices[name].node else return :possibly_live(:device_down)
@@ -111,11 +100,7 @@ pub fn World.would_override(self, name: Str, circuit: Str?, action: Action) -> L
 // device refuses it.
 pub fn World.record(edit self, name: Str, circuit: Str?, action: Action) -> Report? {
   clock = start_time + 1s * @network.now + @devices[name].clock_error
-  dangers = @crew.filter_map(worker => {
-    if action != :restored or @safety(worker, try circuit) is not :safe(_) { return none }
-    Violation.restored_while_safe(name, try circuit, worker)
-  })
-
+  danger = danger_in(name, circuit, action, @running_nodes())
   edit device = @devices[name]
   edit node = device.node else return none
   is_kept_anyway = device.disk.tear == 100
@@ -126,12 +111,11 @@ pub fn World.record(edit self, name: Str, circuit: Str?, action: Action) -> Repo
   }
 
   if report is not none or is_kept_anyway {
-    @audit.note_report(name, circuit, action, clock)
-    for danger in dangers { @note_violation(danger) }
+    @audit.note_report(name, circuit, action, clock, danger)
   }
 
   @finish_call(name, outbox)
-  @check(name)
+  @have_audited(name)
   report
 }
 
@@ -169,15 +153,14 @@ pub fn World.restart(edit self, name: Str) {
         @crashes += 1
         @failed_restarts += 1
       }
-      Damaged(_) => @note_violation(:damaged_journal(name))
+      Damaged(_) => @audit.note_damaged_journal(name)
     }
 
     return
   }
 
-  @check_histories(name, node)
+  @audit.check_restarted(node)
   @devices[name].node = node
-  @check(name)
 }
 
 fn start_from(edit disk: SimulatedDisk, name: Str, peers: [DeviceName]) -> Node {
@@ -207,17 +190,7 @@ pub fn World.settle(edit self) {
   }
 
   @wait(if @audit.has_seen_a_lock() { settling_with_locks } else { request_period + 2 })
-
-  // Devices that hold every report and pass the audit all show the same.
-  for name in copy @crew {
-    @check(name)
-    @check_disk(name)
-    if @devices[name].node?.register.reports.size != @audit.report_count() {
-      @note_violation(:not_caught_up(name))
-    }
-
-    if @audit.lacks_word(name) { @note_violation(:lacks_word(name)) }
-  }
+  for name, device in @devices { @audit.check_settled(name, device.node, device.disk) }
 }
 
 fn World.ask_peers(edit self, name: Str) {
@@ -244,7 +217,7 @@ fn World.deliver(edit self, packet: Packet<Parcel>) {
   is_kept = not node.is_stopped or is_kept_anyway
   has_learned = is_kept and @audit.note_message(packet.to, message.news, sender_knew)
   @finish_call(packet.to, outbox)
-  if has_learned { @check(packet.to) }
+  if has_learned { @have_audited(packet.to) }
 }
 
 // Whatever a node sent goes out, even if it then lost power.
@@ -260,56 +233,6 @@ fn World.finish_call(edit self, name: Str, take outbox: Outbox) {
   }
 }
 
-fn World.check(edit self, name: Str) {
-  node = @devices[name].node else return
-  if not @audit.has_saved(name, node.register) { return @note_violation(:wrong_reports(name)) }
-  if @audit.has_partial_sign_off(name) { return @note_violation(:partial_sign_off(name)) }
-
-  for circuit in @circuits {
-    shown = node.status(circuit)
-    expected = @audit.expected_status(name, circuit)
-    @checks.count(shown)
-    if shown != expected {
-      return @note_violation(:wrong_status(name, circuit, shown, expected))
-    }
-  }
-
-  @check_locks(name)
-}
-
-fn World.check_locks(edit self, name: Str) {
-  locks = @audit.expected_locks(name)
-  if @locks(name) != locks { return @note_violation(:wrong_locks(name)) }
-  for lock, id in locks {
-    if lock.owner != name { continue }
-    shown = @safety(name, lock.circuit)
-    is_protected = @status(name, lock.circuit) is :isolated(isolation)
-      and @audit.protects(lock.circuit, id, isolation)
-    if shown is :safe(_) and not is_protected {
-      return @note_violation(:falsely_safe(name, lock.circuit))
-    }
-
-    if shown != @audit.expected_safety(name, lock.circuit, id) {
-      return @note_violation(:wrong_locks(name))
-    }
-  }
-}
-
-// Starts a spare node from a copy of the disk, since damage would stay hidden until the next crash.
-fn World.check_disk(edit self, name: Str) {
-  var disk = SimulatedDisk { contents: @devices[name].disk.contents }
-  spare = start_from(edit disk, name, []) catch _ { return @note_violation(:damaged_journal(name)) }
-  if not @audit.has_saved(name, spare.register) { @note_violation(:wrong_reports(name)) }
-  @check_histories(name, spare)
-}
-
-// This is too slow for every change, and a running node is proved never to change a held report.
-fn World.check_histories(edit self, name: Str, started: Node) {
-  if not @audit.has_right_histories(started.register.reports) {
-    @note_violation(:wrong_reports(name))
-  }
-}
-
-fn World.note_violation(edit self, take violation: Violation) {
-  if @violation is none { @violation = violation }
+fn World.have_audited(edit self, name: Str) {
+  if @devices[name].node is some(node) { @audit.check(node) }
 }

@@ -1,4 +1,5 @@
 import /src/register { News, Word }
+import ./audit { Violation }
 import ./network { Conditions }
 import ./play { play }
 import ./shift { Shift }
@@ -10,7 +11,7 @@ fn World.must_record(edit self, name: Str, action: Action) -> ignorable Report {
 }
 
 fn World.all_show(self, status: Status) -> Bool {
-  @violation is none and @crew.all(name => @status(name, "oven") == status)
+  @audit.violation is none and @crew.all(name => @status(name, "oven") == status)
 }
 
 test "a report reaches the crew in a second" {
@@ -126,12 +127,12 @@ test "settling takes 20 seconds once a lock has been saved, even if it's unconfi
   world.crash_during_save("ann", kept)
   expect world.record("ann", "oven", :locked) is none
   world.settle()
-  expect world.network.now == seconds and world.violation is none
+  expect world.network.now == seconds and world.audit.violation is none
 
   world = locked_by_ann()
   world.must_record("ann", :unlocked)
   world.settle()
-  expect world.network.now == 40 and world.violation is none
+  expect world.network.now == 40 and world.audit.violation is none
 }
 
 test "word by relay brings news of a restoration that was made before the lock arrived" {
@@ -150,7 +151,7 @@ test "word by relay brings news of a restoration that was made before the lock a
 
   // All the word is in, so one more isolation is enough.
   world.must_record("ann", :isolated)
-  expect world.safety("ann", "oven") is :safe(_) and world.violation is none
+  expect world.safety("ann", "oven") is :safe(_) and world.audit.violation is none
 }
 
 test "a device that loses power while saving word gets it again" {
@@ -162,7 +163,7 @@ test "a device that loses power while saving word gets it again" {
   world.wait(request_period + 1)
   expect world.torn_writes == 1
   world.settle()
-  expect world.safety("ann", "oven") == :safe(lock.id) and world.violation is none
+  expect world.safety("ann", "oven") == :safe(lock.id) and world.audit.violation is none
 }
 
 test "once word is in, devices only send their requests" {
@@ -181,7 +182,7 @@ test "a sign-off that's whole on one disk reaches everyone, in the seven seconds
   expect world.sign_off("cy") is none
   for name in ["ann", "bob"] { world.crash(name) }
   world.settle()
-  expect world.network.now == 7 and world.violation is none
+  expect world.network.now == 7 and world.audit.violation is none
   expect world.devices.all((_, device) => device.node?.register.reports.size == count)
 }
 
@@ -217,7 +218,7 @@ test "someone who has signed off can't restore a circuit behind a worker's back"
   world.restart("cy")
   if each(true, false) { world.crash_during_save("cy", 100) }
   expect world.record("cy", "oven", :restored) fails :signed_off
-  expect world.safety("ann", "oven") is :safe(_) and world.violation is none
+  expect world.safety("ann", "oven") is :safe(_) and world.audit.violation is none
 }
 
 // Returns how this report's confirmation has to end. It's a slow, plain version of the rule, and
@@ -265,7 +266,7 @@ test "the audit notices a saved report that's lost in a crash" {
   world.crash("ann")
   world.devices["ann"].disk.contents.clear()
   world.restart("ann")
-  expect world.violation == :wrong_reports("ann")
+  expect world.audit.violation == :wrong_reports("ann")
 }
 
 test "the audit looks as soon as a device records or receives a report" {
@@ -281,7 +282,7 @@ test "the audit looks as soon as a device records or receives a report" {
     world.wait(1)
   }
 
-  expect world.violation == :wrong_reports("bob")
+  expect world.audit.violation == :wrong_reports("bob")
 }
 
 test "the audit notices a report that's changed on a disk, even if the same is still shown" {
@@ -302,7 +303,7 @@ test "the audit notices a report that's changed on a disk, even if the same is s
   edit disk = world.devices["ann"].disk
   disk.contents = disk.contents.replace(from, to)
   world.settle()
-  expect world.violation == :wrong_reports("ann")
+  expect world.audit.violation == :wrong_reports("ann")
 }
 
 test "the audit notices a report that isn't on the disk, though its device never crashes" {
@@ -310,7 +311,7 @@ test "the audit notices a report that isn't on the disk, though its device never
   world.must_record("ann", :isolated)
   world.devices["ann"].disk.contents.clear()
   world.settle()
-  expect world.violation == :wrong_reports("ann")
+  expect world.audit.violation == :wrong_reports("ann")
 }
 
 test "the audit notices a report that was written onto a torn entry" {
@@ -319,7 +320,7 @@ test "the audit notices a report that was written onto a torn entry" {
   world.must_record("ann", :isolated)
   if each(true, false) { world.crash("ann") }
   world.settle()
-  expect world.violation == :damaged_journal("ann")
+  expect world.audit.violation == :damaged_journal("ann")
 }
 
 test "the audit notices an isolation that's shown despite a gap" {
@@ -333,12 +334,13 @@ test "the audit notices an isolation that's shown despite a gap" {
   world.must_record("ann", :restored)
   world.network.set_online("bob", true)
   world.wait(request_period)
-  expect world.status("bob", "oven") == :possibly_live(:missing_reports) and world.violation is none
+  expect world.status("bob", "oven") == :possibly_live(:missing_reports)
+    and world.audit.violation is none
 
   world.crash("bob")
   world.devices["bob"].disk.contents = before_the_gap
   world.restart("bob")
-  expect world.violation
+  expect world.audit.violation
     == :wrong_status("bob", "oven", :isolated(isolation.id), :possibly_live(:missing_reports))
 }
 
@@ -348,7 +350,7 @@ test "the audit notices a device that never catches up" {
   world.must_record("ann", :isolated)
   world.devices["bob"].node = with Storage = SimulatedDisk {} { Node.start("bob", []) }
   world.settle()
-  expect world.violation == :not_caught_up("bob")
+  expect world.audit.violation == :not_caught_up("bob")
 }
 
 test "the audit notices word that's lost in a crash" {
@@ -357,7 +359,7 @@ test "the audit notices word that's lost in a crash" {
   disk.contents = disk.contents.replace(`"from":"cy"`, `"from":"bob"`)
   if each(true, false) { world.crash("ann") }
   world.settle()
-  expect world.violation == :wrong_reports("ann")
+  expect world.audit.violation == :wrong_reports("ann")
 }
 
 test "the audit notices a lock that never gets word" {
@@ -370,7 +372,7 @@ test "the audit notices a lock that never gets word" {
   world.must_record("ann", :isolated)
   world.must_record("ann", :locked)
   world.settle()
-  expect world.violation == violation
+  expect world.audit.violation == violation
 }
 
 // Tells Ann that the others have saved her lock, and nothing of what they know.
@@ -387,7 +389,7 @@ test "the audit notices SAFE TO WORK before every device has the lock" {
   has_arrived = each(true, false)
   if has_arrived { world.wait(1) }
   world.forge_word(lock.id)
-  expect world.violation == if has_arrived { none } else { :falsely_safe("ann", "oven") }
+  expect world.audit.violation == if has_arrived { none } else { :falsely_safe("ann", "oven") }
 }
 
 test "the audit notices SAFE TO WORK over a restoration that the device hasn't heard of" {
@@ -399,7 +401,7 @@ test "the audit notices SAFE TO WORK over a restoration that the device hasn't h
   lock = world.must_record("ann", :locked)
   world.wait(1)
   world.forge_word(lock.id)
-  expect world.violation == :falsely_safe("ann", "oven")
+  expect world.audit.violation == :falsely_safe("ann", "oven")
 }
 
 test "the audit notices a restoration that's saved, even unconfirmed, while it's SAFE TO WORK" {
@@ -407,14 +409,14 @@ test "the audit notices a restoration that's saved, even unconfirmed, while it's
   world.devices["bob"].node = with Storage = SimulatedDisk {} { Node.start("bob", []) }
   if each(true, false) { world.crash_during_save("bob", 100) }
   _ = world.record("bob", "oven", :restored)
-  expect world.violation == :restored_while_safe("bob", "oven", "ann")
+  expect world.audit.violation == :restored_while_safe("bob", "oven", "ann")
 }
 
 test "the audit notices one from a device that has forgotten its sign-off, too" {
   var world = locked_after_cy_left()
   world.devices["cy"].node = with Storage = SimulatedDisk {} { Node.start("cy", ["ann", "bob"]) }
   _ = world.record("cy", "oven", :restored)
-  expect world.violation == :restored_while_safe("cy", "oven", "ann")
+  expect world.audit.violation == :restored_while_safe("cy", "oven", "ann")
 }
 
 test "the audit notices a sign-off that comes without its history" {
@@ -424,5 +426,5 @@ test "the audit notices a sign-off that comes without its history" {
   message = Message { news: News { reports: [leaving] } }
   payload = Parcel { message, sender_knew: world.audit.known_to("cy") }
   world.deliver(Packet { from: "cy", to: "ann", payload })
-  expect world.violation == :partial_sign_off("ann")
+  expect world.audit.violation == :partial_sign_off("ann")
 }
