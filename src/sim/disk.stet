@@ -11,6 +11,11 @@ pub data SimulatedDisk {
   truncate_tear: Percent? = none,
 }
 
+// Returns whether the next save will fail only after its last byte. Its node stops without
+// confirming it, but reads it back at a restart, so it counts as saved. Ask before that save, which
+// clears `tear`.
+pub fn SimulatedDisk.will_keep_failed_save(self) -> Bool { @tear == 100 }
+
 pub SimulatedDisk is Storage {
   fn read_all(self) -> List<u8> { @contents }
 

@@ -103,7 +103,7 @@ pub fn World.record(edit self, name: Str, circuit: Str?, action: Action) -> Repo
   danger = danger_in(name, circuit, action, @running_nodes())
   edit device = @devices[name]
   edit node = device.node else return none
-  is_kept_anyway = device.disk.tear == 100
+  is_kept_anyway = device.disk.will_keep_failed_save()  // The save uses up the power cut.
 
   var outbox = Outbox {}
   report: Report? = with Storage = edit device.disk, Radio = edit outbox {
@@ -207,7 +207,7 @@ fn World.deliver(edit self, packet: Packet<Parcel>) {
   Parcel { message, sender_knew } = packet.payload
   edit device = @devices[packet.to]
   edit node = device.node else return
-  is_kept_anyway = device.disk.tear == 100
+  is_kept_anyway = device.disk.will_keep_failed_save()  // The save uses up the power cut.
 
   var outbox = Outbox {}
   with Storage = edit device.disk, Radio = edit outbox {
