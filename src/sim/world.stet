@@ -12,7 +12,7 @@ import ./disk { Percent, SimulatedDisk }
 import ./network { Network, Packet }
 
 // Every device asks its peers for news at each multiple of this many seconds.
-const request_period = 5
+internal const request_period = 5
 
 // Once a lock has been saved, settling takes this many seconds, so that word of it can come back.
 const settling_with_locks = 20
