@@ -168,7 +168,7 @@ test "the audit notices a restoration from a device that has forgotten its sign-
 test "the audit notices a sign-off that comes without its history" {
   var world = three_devices()
   must_record(edit world, "cy", :isolated)
-  leaving = sign_off(edit world, "cy") else panic("the device is up")
+  leaving = sign_off(edit world, "cy")
   message = Message { news: News { reports: [leaving] } }
   payload = Parcel { message, sender_knew: world.audit.known_to("cy") }
   deliver_now(edit world, Packet { from: "cy", to: "ann", payload })

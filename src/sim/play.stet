@@ -7,7 +7,7 @@ import /src/report { Action }
 import /src/status { Status }
 import ./audit { Violation }
 import ./scenario { Expected, Scenario, Step }
-import ./world { World }
+import ./world { Outcome, World }
 
 // A rule was broken, or a script's expectation wasn't met.
 pub data Failed { second: Int, message: Text }
@@ -32,9 +32,9 @@ fn take_step(edit world: World, step: Step, say: fn(Str)) {
   now = world.network.now
   match step {
     :record(device, circuit, action) => {
-      outcome = record(edit world, device, circuit, action)
+      outcome = world.record(device, circuit, action)
       deed = if circuit is some(name) { "reports {name} {action.name}" } else { "signs off" }
-      say(stamped(now, "{device} {deed}: {outcome}"))
+      say(stamped(now, "{device} {deed}: {describe_outcome(outcome, device, world)}"))
     }
     :wait(seconds) => for _ in 0..seconds {
       were_up = world.crew.filter(device => world.is_up(device))
@@ -112,21 +112,15 @@ fn take_step(edit world: World, step: Step, say: fn(Str)) {
   }
 }
 
-// Returns what came of it.
-fn record(edit world: World, device: Str, circuit: Str?, action: Action) -> Text {
-  was_up = world.is_up(device)
-  overridden = world.would_override(device, circuit, action)
-  confirmed = world.record(device, circuit, action) catch refusal {
-    return "refused, as {describe_refusal(refusal, device, world)}"
-  }
-
-  match confirmed {
-    some(report) => {
+fn describe_outcome(outcome: Outcome, device: Str, world: World) -> Text {
+  match outcome {
+    :saved(report, overridden) => {
       "saved as {report.id.label()}, at {time.time_of_day(report.clock)} by its clock"
         + describe_overridden(overridden, world.crew)
     }
-    none if was_up => "not confirmed, as the power failed during the save"
-    none => "not saved, as the device is down"
+    :refused(refusal) => "refused, as {describe_refusal(refusal, device, world)}"
+    :unconfirmed => "not confirmed, as the power failed during the save"
+    :device_down => "not saved, as the device is down"
   }
 }
 

@@ -37,6 +37,14 @@ Outbox is Radio {
 // Only the audit reads `sender_knew`.
 pub data Parcel { message: Message, sender_knew: BitSet }
 
+// What came of trying to record a report.
+pub type Outcome =
+  // An isolation comes with the colleagues' restorations that it overrides.
+  | saved(report: Report, overridden: List<ReportId>)
+  | refused(Refusal)
+  | unconfirmed  // The power failed during the save.
+  | device_down
+
 pub type World {
   pub readonly crew: List<DeviceName>,
   pub readonly circuits: List<Circuit>,
@@ -89,34 +97,37 @@ pub fn World.safety(self, name: Str, circuit: Str) -> Safety {
   node.safety(circuit)
 }
 
-// Returns the colleagues' restorations that the device would override by making this report now.
-pub fn World.would_override(self, name: Str, circuit: Str?, action: Action) -> List<ReportId> {
-  node = @devices[name].node else return []
-  (:isolated, some(isolated)) = (action, circuit) else return []
-  overridden_by_isolating(node.register, name, isolated)
-}
-
-// Returns none if the device is down, or goes down before it confirms the report. Fails if the
-// device refuses it.
-pub fn World.record(edit self, name: Str, circuit: Str?, action: Action) -> Report? {
+pub fn World.record(edit self, name: Str, circuit: Str?, action: Action) -> Outcome {
   clock = start_time + 1s * @network.now + @devices[name].clock_error
   danger = danger_in(name, circuit, action, @running_nodes())
   edit device = @devices[name]
-  edit node = device.node else return none
+  edit node = device.node else return :device_down
   is_kept_anyway = device.disk.will_keep_failed_save()  // The save uses up the power cut.
 
-  var outbox = Outbox {}
-  report: Report? = with Storage = edit device.disk, Radio = edit outbox {
-    node.record(circuit, action, clock) catch Stopped(_) { none }
+  // These have to be found first. Once it's saved, the isolation follows them, and none is left.
+  overridden: List<ReportId> = if action == :isolated and circuit is some(isolated) {
+    overridden_by_isolating(node.register, name, isolated)
+  } else {
+    []
   }
 
-  if report is not none or is_kept_anyway {
+  var outbox = Outbox {}
+  outcome: Outcome = with Storage = edit device.disk, Radio = edit outbox {
+    Outcome.saved(node.record(circuit, action, clock), overridden) catch e {
+      match e {
+        Refusal(refusal) => return :refused(refusal)
+        Stopped(_) => :unconfirmed
+      }
+    }
+  }
+
+  if outcome is :saved(_, _) or is_kept_anyway {
     @audit.note_report(name, circuit, action, clock, danger)
   }
 
   @finish_call(name, outbox)
   @have_audited(name)
-  report
+  outcome
 }
 
 pub fn World.crash(edit self, name: Str) {
