@@ -1,4 +1,5 @@
 import /src/helpers { circuit_for }
+import /src/locks { Locks }
 import /src/report { Action }
 import ./disk { Percent }
 import ./network { Conditions }

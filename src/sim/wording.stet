@@ -1,0 +1,132 @@
+// The words of a scenario's story. Nothing here changes the world.
+import time
+import unicode
+import /src/history { DeviceName, ReportId }
+import /src/locks { Lock, Locks, Refusal, Safety }
+import /src/report { Action }
+import /src/status { Status }
+import ./audit { Violation }
+import ./world { Outcome, World }
+
+pub fn stamped(second: Int, text: Str) -> Text { "{"{second}s".pad_start(5)}  {text}" }
+
+pub fn describe_attempt(
+  device: Str,
+  circuit: Str?,
+  action: Action,
+  outcome: Outcome,
+  world: World,
+) -> Text {
+  deed = if circuit is some(name) { "reports {name} {action.name}" } else { "signs off" }
+  "{device} {deed}: {describe_outcome(outcome, device, world)}"
+}
+
+fn describe_outcome(outcome: Outcome, device: Str, world: World) -> Text {
+  match outcome {
+    :saved(report, overridden) => {
+      "saved as {report.id.label()}, at {time.time_of_day(report.clock)} by its clock"
+        + describe_overridden(overridden, world.crew)
+    }
+    :refused(refusal) => "refused, as {describe_refusal(refusal, device, world)}"
+    :unconfirmed => "not confirmed, as the power failed during the save"
+    :device_down => "not saved, as the device is down"
+  }
+}
+
+// Returns the lines that `show` prints.
+pub fn screen_lines(world: World) -> List<Text> {
+  locks_by_device = Map.of(world.crew, device => (device, world.locks(device)))
+  status_lines(world, locks_by_device) + lock_lines(world, locks_by_device)
+}
+
+// Returns a table with a line for each circuit and status, and the devices that show it.
+fn status_lines(world: World, locks_by_device: Map<DeviceName, Locks>) -> List<Text> {
+  var rows = List<List<Text>>()
+  for circuit in world.circuits {
+    by_text = world.crew.group_by(device => {
+      describe_status(world.status(device, circuit))
+        + describe_locks(locks_by_device[device], circuit, world.crew)
+    })
+
+    for text, devices in by_text {
+      who = if devices.size == world.crew.size { "every device" } else { devices.join(", ") }
+      rows.push(["       | {circuit}", text, "on {who}"])
+    }
+  }
+
+  unicode.format_table(rows, []).lines().map(line => copy line)
+}
+
+// Returns a line for each lock, as its owner's device sees it.
+fn lock_lines(world: World, locks_by_device: Map<DeviceName, Locks>) -> List<Text> {
+  var lines = List<Text>()
+  for circuit in world.circuits {
+    for owner, locks in locks_by_device {
+      if not locks.has(Lock { circuit, owner }) { continue }
+      verdict = describe_safety(world.safety(owner, circuit))
+      lines.push("       | {owner}'s lock on {circuit}: {verdict}")
+    }
+  }
+
+  lines
+}
+
+pub fn describe_status(status: Status) -> Text {
+  match status {
+    :isolated(id) => "ISOLATED ({id.label()})"
+    :possibly_live(doubt) => "POSSIBLY LIVE ({doubt.reason})"
+  }
+}
+
+fn describe_locks(locks: Locks, circuit: Str, crew: [DeviceName]) -> Text {
+  if locks.is_empty() { return "" }
+  owners = crew.filter(owner => locks.has(Lock { circuit, owner }))
+  if owners.is_empty() { "" } else { ", locked by {owners.join(", ")}" }
+}
+
+fn describe_overridden(restorations: [ReportId], crew: [DeviceName]) -> Text {
+  if restorations.is_empty() { return "" }
+  in_order = crew.flat_map(name => restorations.filter(id => id.author == name))
+  noun = if restorations.size == 1 { "restoration" } else { "restorations" }
+  "; check the switch, as this overrides {noun} {in_order.map(id => id.label()).join(", ")}"
+}
+
+pub fn describe_safety(safety: Safety) -> Text {
+  match safety {
+    :no_lock => "NOT SAFE (no lock)"
+    :possibly_live => "NOT SAFE (possibly live)"
+    :waiting(peers) => "NOT SAFE (waiting for {peers.join(", ")})"
+    :safe(_) => "SAFE TO WORK"
+  }
+}
+
+fn describe_refusal(refusal: Refusal, device: Str, world: World) -> Text {
+  match refusal {
+    :already_locked => "it's already locked by {device}"
+    :possibly_live => "it's possibly live"
+    :not_locked => "it isn't locked by {device}"
+    :locked(owners) => "it's locked by {listed(owners, world.crew)}"
+    :signed_off => "{device} has signed off"
+    :still_locked(circuits) => "{device} still has a lock on {listed(circuits, world.circuits)}"
+  }
+}
+
+fn listed(names: [Text], order: [Text]) -> Text { order.filter(name => names.has(name)).join(", ") }
+
+pub fn describe_violation(violation: Violation) -> Text {
+  match violation {
+    :wrong_status(device, circuit, shown, expected) => {
+      "{device} shows {circuit} as {describe_status(shown)}, but should show {describe_status(expected)}"
+    }
+    :wrong_reports(device) => "{device} doesn't hold exactly the reports and word that it saved"
+    :wrong_locks(device) => "{device} doesn't show exactly the locks that it should"
+    :falsely_safe(device, circuit) => "{device} shows {circuit} as SAFE TO WORK, but it isn't"
+    :restored_while_safe(device, circuit, worker) => {
+      "{device} saved a restoration of {circuit}, while {worker} showed it as SAFE TO WORK"
+    }
+    :partial_sign_off(device) => "{device} holds a sign-off, but not every report in its history"
+    :damaged_journal(device) => "{device} can't read its own journal"
+    :not_caught_up(device) => "{device} still lacks reports, though messages flow again"
+    :lacks_word(device) => "{device} still lacks word of a lock, though messages flow again"
+  }
+}
