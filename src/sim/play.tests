@@ -1,6 +1,7 @@
 import /src/helpers { circuit_for }
 import /src/locks { Locks }
 import /src/report { Action }
+import /src/status { Status }
 import ./disk { Percent }
 import ./network { Conditions }
 
@@ -133,15 +134,16 @@ fn Move.step(self) -> Step {
   match self {
     :record(device, wire, action) => :record(device.name, circuit_for(action, wire.name), action)
     :wait(seconds) => :wait(seconds)
-    :set_conditions(loss, repeat, delay) => :set_conditions(Conditions { loss, repeat, delay })
-    :set_online(device, is_online) => :set_online(device.name, is_online)
-    :set_link(a, b, is_up) => :set_link(a.name, b.name, is_up)
-    :crash(device) => :crash(device.name)
-    :crash_during_save(device, kept) => :crash_during_save(device.name, kept)
-    :crash_during_restart(device, removed) => :crash_during_restart(device.name, removed)
-    :cancel_power_cuts(device) => :cancel_power_cuts(device.name)
-    :restart(device) => :restart(device.name)
-    :set_clock_error(device, seconds) => :set_clock_error(device.name, seconds)
+    :set_conditions(loss, repeat, delay) =>
+      :change(:set_conditions(Conditions { loss, repeat, delay }))
+    :set_online(device, is_online) => :change(:set_online(device.name, is_online))
+    :set_link(a, b, is_up) => :change(:set_link(a.name, b.name, is_up))
+    :crash(device) => :change(:crash(device.name))
+    :crash_during_save(device, kept) => :change(:crash_during_save(device.name, kept))
+    :crash_during_restart(device, removed) => :change(:crash_during_restart(device.name, removed))
+    :cancel_power_cuts(device) => :change(:cancel_power_cuts(device.name))
+    :restart(device) => :change(:restart(device.name))
+    :set_clock_error(device, seconds) => :change(:set_clock_error(device.name, seconds))
     :settle => :settle
   }
 }

@@ -1,7 +1,8 @@
 // What happens in a simulation, and the script format that describes it.
 import /src/history { DeviceName }
+import /src/locks { Safety }
 import /src/report { Action, Circuit }
-import /src/status { Doubt }
+import /src/status { Doubt, Status }
 import ./disk { Percent }
 import ./network { Conditions }
 
@@ -11,6 +12,13 @@ pub data Scenario { crew: List<DeviceName>, circuits: List<Circuit>, steps: List
 pub type Step =
   | record(device: DeviceName, circuit: Circuit?, action: Action)
   | wait(seconds: u32)
+  | change(Change)
+  | settle
+  | show
+  | expectation(devices: List<DeviceName>, circuit: Circuit, expected: Expected)
+
+// Something that's done to the network or to a device, to begin a fault or to end one.
+pub type Change =
   | set_conditions(Conditions)
   | set_online(device: DeviceName, is_online: Bool)
   | set_link(a: DeviceName, b: DeviceName, is_up: Bool)
@@ -20,12 +28,19 @@ pub type Step =
   | cancel_power_cuts(device: DeviceName)  // Only made-up shifts use this.
   | restart(device: DeviceName)
   | set_clock_error(device: DeviceName, seconds: i32)
-  | settle
-  | show
-  | expect_status(devices: List<DeviceName>, circuit: Circuit, expected: Expected)
-  | expect_safety(devices: List<DeviceName>, circuit: Circuit, is_safe: Bool)
 
-pub type Expected = isolated | possibly_live(Doubt)
+pub type Expected = isolated | possibly_live(Doubt) | safe | not_safe
+
+pub fn Expected.of_status(status: Status) -> Expected {
+  match status {
+    :isolated(_) => :isolated
+    :possibly_live(doubt) => :possibly_live(doubt)
+  }
+}
+
+pub fn Expected.of_safety(safety: Safety) -> Expected {
+  if safety is :safe(_) { :safe } else { :not_safe }
+}
 
 pub data ScriptError { line_number: Int, message: Text }
 
@@ -115,6 +130,18 @@ fn Scenario.parse_step(self, words: [Str]) -> Step {
     ["unlock", name, circuit] => :record(@device(name), @circuit(circuit), :unlocked)
     ["signoff", name] => :record(@device(name), none, :signed_off)
     ["wait", time] => :wait(seconds(time))
+    ["settle"] => :settle
+    ["show"] => :show
+    ["expect", circuit, word] => :expectation(@crew, @circuit(circuit), expected(word))
+    ["expect", name, circuit, word] => {
+      :expectation([@device(name)], @circuit(circuit), expected(word))
+    }
+    else => :change(@parse_change(words))
+  }
+}
+
+fn Scenario.parse_change(self, words: [Str]) -> Change {
+  match words {
     ["network", "loss", loss, "repeat", repeat, "delay", delay] => :set_conditions(Conditions {
       loss: percent(loss),
       repeat: percent(repeat),
@@ -129,10 +156,6 @@ fn Scenario.parse_step(self, words: [Str]) -> Step {
     ["crash", name, "restarting", removed] => :crash_during_restart(@device(name), percent(removed))
     ["restart", name] => :restart(@device(name))
     ["clock", name, error] => :set_clock_error(@device(name), clock_error(error))
-    ["settle"] => :settle
-    ["show"] => :show
-    ["expect", circuit, word] => @expectation(@crew, @circuit(circuit), word)
-    ["expect", name, circuit, word] => @expectation([@device(name)], @circuit(circuit), word)
     else => fail BadLine { message: "`{words.join(" ")}` isn't a step" }
   }
 }
@@ -147,12 +170,11 @@ fn Scenario.circuit(self, name: Str) -> Circuit {
   name
 }
 
-fn Scenario.expectation(self, devices: [DeviceName], circuit: Str, word: Str) -> Step {
-  if word is "safe" | "not_safe" { return :expect_safety(devices, circuit, word == "safe") }
-  if word == "isolated" { return :expect_status(devices, circuit, :isolated) }
-  if Doubt.from_name(word) is some(doubt) {
-    return :expect_status(devices, circuit, :possibly_live(doubt))
-  }
+fn expected(word: Str) -> Expected {
+  if word == "isolated" { return :isolated }
+  if word == "safe" { return :safe }
+  if word == "not_safe" { return :not_safe }
+  if Doubt.from_name(word) is some(doubt) { return :possibly_live(doubt) }
 
   doubts = Doubt.all.map(doubt => doubt.name).join(", ")
   fail BadLine { message: "{word} isn't one of isolated, {doubts}, safe, not_safe" }

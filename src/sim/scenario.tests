@@ -21,22 +21,22 @@ test "each kind of step is read" {
   expect step("signoff bob") == :record("bob", none, :signed_off)
   expect step("wait 7") == :wait(7)
   expect step("network loss 1 repeat 2 delay 3")
-    == :set_conditions(Conditions { loss: 1, repeat: 2, delay: 3 })
-  expect step("offline ann") == :set_online("ann", false)
-  expect step("online ann") == :set_online("ann", true)
-  expect step("cut ann bob") == :set_link("ann", "bob", false)
-  expect step("mend ann bob") == :set_link("ann", "bob", true)
-  expect step("crash ann") == :crash("ann")
-  expect step("crash ann saving 40") == :crash_during_save("ann", 40)
-  expect step("crash ann restarting 40") == :crash_during_restart("ann", 40)
-  expect step("restart ann") == :restart("ann")
-  expect step("clock ann -60") == :set_clock_error("ann", -60)
+    == :change(:set_conditions(Conditions { loss: 1, repeat: 2, delay: 3 }))
+  expect step("offline ann") == :change(:set_online("ann", false))
+  expect step("online ann") == :change(:set_online("ann", true))
+  expect step("cut ann bob") == :change(:set_link("ann", "bob", false))
+  expect step("mend ann bob") == :change(:set_link("ann", "bob", true))
+  expect step("crash ann") == :change(:crash("ann"))
+  expect step("crash ann saving 40") == :change(:crash_during_save("ann", 40))
+  expect step("crash ann restarting 40") == :change(:crash_during_restart("ann", 40))
+  expect step("restart ann") == :change(:restart("ann"))
+  expect step("clock ann -60") == :change(:set_clock_error("ann", -60))
   expect step("settle") == :settle
-  expect step("expect bob oven safe") == :expect_safety(["bob"], "oven", true)
-  expect step("expect oven not_safe") == :expect_safety(["ann", "bob"], "oven", false)
-  expect step("expect oven isolated") == :expect_status(["ann", "bob"], "oven", :isolated)
+  expect step("expect bob oven safe") == :expectation(["bob"], "oven", :safe)
+  expect step("expect oven not_safe") == :expectation(["ann", "bob"], "oven", :not_safe)
+  expect step("expect oven isolated") == :expectation(["ann", "bob"], "oven", :isolated)
   expect step("expect bob oven restored")
-    == :expect_status(["bob"], "oven", :possibly_live(:restored))
+    == :expectation(["bob"], "oven", :possibly_live(:restored))
 }
 
 test "a mistake is reported with its line" {
@@ -104,7 +104,8 @@ test "names are read just as they're written, or else the script is refused" (
     return
   }
 
-  expect parsed == Scenario { crew: [device], circuits: [circuit], steps: [:crash(device)] }
+  expect parsed
+    == Scenario { crew: [device], circuits: [circuit], steps: [:change(:crash(device))] }
 }
 
 // All that an editor may show as the end of a line, besides LF and CR LF.

@@ -4,7 +4,7 @@ import /src/history { DeviceName }
 import /src/locks { Lock }
 import /src/report { Circuit }
 import ./network { Conditions }
-import ./scenario { Scenario, Step }
+import ./scenario { Change, Scenario, Step }
 
 pub type Positive = Int where it >= 1
 
@@ -28,14 +28,14 @@ pub fn Shift.scenario(self, seed: Int) -> Scenario {
 
   // The network has the same seed, so use a separate stream of numbers.
   var rng = random.stream(seed, 1)
-  var steps: List<Step> = [:set_conditions(@conditions)]
-  var repairs = Map<Int, List<Step>>()
+  var steps: List<Step> = [:change(:set_conditions(@conditions))]
+  var repairs = Map<Int, List<Change>>()
   var tried_locks = List<Lock>()
   for turn in 0..@reports {
-    steps.append(repairs.swap_remove(turn) else [])
+    add_changes(edit steps, repairs.swap_remove(turn) else [])
     if rng.chance(0.4) {
       (fault, repair) = pick_fault(edit rng, crew)
-      steps.append(fault)
+      add_changes(edit steps, fault)
       repairs.get_or_insert(turn + rng.between(1, longest_fault), []).append(repair)
     }
 
@@ -51,6 +51,10 @@ pub fn Shift.scenario(self, seed: Int) -> Scenario {
   }
 
   Scenario { crew, circuits, steps }
+}
+
+fn add_changes(edit steps: List<Step>, take changes: List<Change>) {
+  for change in take changes { steps.push(:change(change)) }
 }
 
 // Tries this lock, or takes off one that was tried before. The more there are, the likelier that
@@ -71,13 +75,13 @@ fn pick_lock_step(
   :record(owner, circuit, :locked)
 }
 
-// Returns the steps that begin a fault, and those that end it.
-fn pick_fault(edit rng: random.Rng, crew: [DeviceName]) -> (List<Step>, List<Step>) {
+// Returns the changes that begin a fault, and those that end it.
+fn pick_fault(edit rng: random.Rng, crew: [DeviceName]) -> (List<Change>, List<Change>) {
   device = crew[rng.below(crew.size)]
   other = crew[rng.below(crew.size)]
 
   // The first restart may lose power. A cut that was left pending would have no restart after it.
-  revive: List<Step> = [:restart(device), :cancel_power_cuts(device), :restart(device)]
+  revive: List<Change> = [:restart(device), :cancel_power_cuts(device), :restart(device)]
   match rng.below(7) {
     0 => ([:crash(device)], revive)
     1 => ([:crash_during_save(device, rng.between(0, 99))], revive)

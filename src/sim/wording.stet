@@ -6,6 +6,7 @@ import /src/locks { Lock, Locks, Refusal, Safety }
 import /src/report { Action }
 import /src/status { Status }
 import ./audit { Violation }
+import ./scenario { Change }
 import ./world { Outcome, World }
 
 pub fn stamped(second: Int, text: Str) -> Text { "{"{second}s".pad_start(5)}  {text}" }
@@ -32,6 +33,38 @@ fn describe_outcome(outcome: Outcome, device: Str, world: World) -> Text {
     :device_down => "not saved, as the device is down"
   }
 }
+
+// The change has to have been made already, since a restart can fail.
+pub fn describe_change(change: Change, world: World) -> Text {
+  match change {
+    :set_conditions(conditions) => {
+      rates = "loses {conditions.loss}% of messages, repeats {conditions.repeat}%"
+      "the network {rates} and delays them by up to {conditions.delay}s"
+    }
+    :set_online(device, true) => "{device} goes online"
+    :set_online(device, false) => "{device} goes offline"
+    :set_link(a, b, true) => "the link between {a} and {b} is mended"
+    :set_link(a, b, false) => "the link between {a} and {b} is cut"
+    :crash(device) => "{device} crashes"
+    :crash_during_save(device, kept) => {
+      "{device} will lose power {kept}% of the way through its next save"
+    }
+    :crash_during_restart(device, removed) => {
+      "{device} will lose power {removed}% of the way through removing a torn save"
+    }
+    :cancel_power_cuts(device) => "{device} won't lose power after all"
+    :restart(device) if world.is_up(device) => "{device} restarts"
+    :restart(device) => "{device} fails to restart"
+    :set_clock_error(device, seconds) => {
+      direction = if seconds < 0 { "slow" } else { "fast" }
+      "{device}'s clock is now {Int(seconds).abs()}s {direction}"
+    }
+  }
+}
+
+pub fn describe_power_cut(device: Str) -> Text { "{device} loses power during a save" }
+
+pub const settling = "all faults end, and messages flow again"
 
 // Returns the lines that `show` prints.
 pub fn screen_lines(world: World) -> List<Text> {
@@ -112,6 +145,10 @@ fn describe_refusal(refusal: Refusal, device: Str, world: World) -> Text {
 }
 
 fn listed(names: [Text], order: [Text]) -> Text { order.filter(name => names.has(name)).join(", ") }
+
+pub fn describe_unexpected(device: Str, circuit: Str, shown: Str) -> Text {
+  "{device} shows {circuit} as {shown}, which the script doesn't expect"
+}
 
 pub fn describe_violation(violation: Violation) -> Text {
   match violation {
