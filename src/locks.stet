@@ -1,7 +1,7 @@
 // The rules for personal locks, and for signing off.
 import ./history { DeviceName, ReportId }
 import ./register { Register, Word, has_sign_off }
-import ./report { Action, Circuit }
+import ./report { Circuit, Deed }
 import ./status { shows_isolation, status_of }
 
 pub data Lock { circuit: Circuit, owner: DeviceName }
@@ -53,8 +53,8 @@ pub fn locks_in(register: Register) -> Locks {
       }
     }
 
-    if report.action.is_about_power() { continue }
-    circuit = report.circuit else continue
+    if report.action is not :locked | :unlocked { continue }
+    circuit = report.circuit else never  // Report's `where` gives every lock and unlock a circuit.
     lock = Lock { circuit, owner: id.author }
     if latest.get(lock) is some(other) and other.number > id.number { continue }
     latest[lock] = id
@@ -72,11 +72,11 @@ pub type Refusal =
   | signed_off
   | still_locked(circuits: List<Circuit>)
 
-pub spec fn is_locked_by(register: Register, circuit: Str?, owner: Str) -> Bool {
+pub spec fn is_locked_by(register: Register, circuit: Str, owner: Str) -> Bool {
   any id, _ in register.reports { id.author == owner and has_lock(register, circuit, id) }
 }
 
-spec fn is_locked(register: Register, circuit: Str?) -> Bool {
+spec fn is_locked(register: Register, circuit: Str) -> Bool {
   any id, _ in register.reports { has_lock(register, circuit, id) }
 }
 
@@ -84,72 +84,64 @@ spec fn is_isolated(register: Register, circuit: Str) -> Bool {
   any id, _ in register.reports { shows_isolation(register, circuit, id) }
 }
 
-pub spec fn must_refuse(
-  register: Register,
-  author: Str,
-  peers: [DeviceName],
-  circuit: Str?,
-  action: Action,
-) -> Bool {
-  match action {
-    :isolated => false
-    :restored => is_locked(register, circuit)
+pub spec fn must_refuse(register: Register, author: Str, peers: [DeviceName], deed: Deed) -> Bool {
+  match deed {
+    :isolated(_) => false
+    :restored(circuit) => is_locked(register, circuit)
       or (has_sign_off(register.reports, author) and not peers.is_empty())
-    :locked => is_locked_by(register, circuit, author)
-      or not (circuit is some(name) and is_isolated(register, name))
-    :unlocked => not is_locked_by(register, circuit, author)
+    :locked(circuit) =>
+      is_locked_by(register, circuit, author) or not is_isolated(register, circuit)
+    :unlocked(circuit) => not is_locked_by(register, circuit, author)
     :signed_off => has_sign_off(register.reports, author) or any id, report in register.reports {
       id.author == author and has_lock(register, report.circuit, id)
     }
   }
 }
 
-// Returns why this register's device won't make the report, if it won't.
-pub fn refusal_for(
-  register: Register,
-  author: Str,
-  peers: [DeviceName],
-  circuit: Str?,
-  action: Action,
-) -> Refusal? {
-  require action.suits(circuit)
-  claim (result is not none) == must_refuse(register, author, peers, circuit, action)
+// Returns why this register's device won't record the deed, if it won't.
+pub fn refusal_for(register: Register, author: Str, peers: [DeviceName], deed: Deed) -> Refusal? {
+  claim (result is not none) == must_refuse(register, author, peers, deed)
 
   // The reason is the right one.
   claim if result is some(refusal) {
     match refusal {
-      :already_locked => action == :locked and is_locked_by(register, circuit, author)
-      :possibly_live => action == :locked and not is_locked_by(register, circuit, author)
-      :not_locked => action == :unlocked
-      :locked(owners) => action == :restored
+      :already_locked => deed is :locked(circuit) and is_locked_by(register, circuit, author)
+      :possibly_live => deed is :locked(circuit) and not is_locked_by(register, circuit, author)
+      :not_locked => deed is :unlocked(_)
+      :locked(owners) => deed is :restored(circuit)
         and every owner: DeviceName { owners.has(owner) == is_locked_by(register, circuit, owner) }
       :signed_off => has_sign_off(register.reports, author)
-        and (action == :signed_off or (action == :restored and not is_locked(register, circuit)))
-      :still_locked(circuits) => action == :signed_off
+        and (deed is :signed_off
+          or (deed is :restored(circuit) and not is_locked(register, circuit)))
+      :still_locked(circuits) => deed is :signed_off
         and not has_sign_off(register.reports, author)
         and every name: Circuit { circuits.has(name) == is_locked_by(register, name, author) }
     }
   }
 
-  name = circuit else return refusal_of_sign_off(register, author)
-  if action == :isolated { return none }
-  owners = owners_of(register, name)
-  match action {
-    :locked if owners.has(author) => :already_locked
-    :locked if status_of(register, name) is not :isolated(_) => :possibly_live
-    :unlocked if not owners.has(author) => :not_locked
-    :restored if not owners.is_empty() => :locked(owners)
-    // A peer may be shown SAFE TO WORK without this device's word, under a lock that it has never
-    // heard of.
-    :restored if register.signed_off.has(author) and not peers.is_empty() => :signed_off
-    else => none
-  }
-}
+  match deed {
+    :isolated(_) => {}
+    :restored(circuit) => {
+      owners = owners_of(register, circuit)
+      if not owners.is_empty() { return :locked(owners) }
 
-fn refusal_of_sign_off(register: Register, author: Str) -> Refusal? {
-  if register.signed_off.has(author) { return :signed_off }
-  circuits = circuits_locked_by(register, author)
-  if circuits.is_empty() { none } else { :still_locked(circuits) }
+      // A peer may be shown SAFE TO WORK without this device's word, under a lock that it has never
+      // heard of.
+      if register.signed_off.has(author) and not peers.is_empty() { return :signed_off }
+    }
+    :locked(circuit) => {
+      if owners_of(register, circuit).has(author) { return :already_locked }
+      if status_of(register, circuit) is not :isolated(_) { return :possibly_live }
+    }
+    :unlocked(circuit) => if not owners_of(register, circuit).has(author) { return :not_locked }
+    :signed_off => {
+      if register.signed_off.has(author) { return :signed_off }
+      circuits = circuits_locked_by(register, author)
+      if not circuits.is_empty() { return :still_locked(circuits) }
+    }
+  }
+
+  none
 }
 
 fn circuits_locked_by(register: Register, owner: Str) -> List<Circuit> {

@@ -29,26 +29,26 @@ test "nothing but its owner's unlock of that circuit removes a lock" {
 
 test "a lock needs an isolation, and an unlock needs one's own lock" {
   var crew = Register.new()
-  expect refusal_for(crew, "ann", peers, "oven", :locked) == :possibly_live
+  expect refusal_for(crew, "ann", peers, :locked("oven")) == :possibly_live
   write(edit crew, "ann", :isolated)
   write(edit crew, "bob", :locked)
-  expect refusal_for(crew, "ann", peers, "oven", :locked) is none
-  expect refusal_for(crew, "ann", peers, "oven", :unlocked) == :not_locked
+  expect refusal_for(crew, "ann", peers, :locked("oven")) is none
+  expect refusal_for(crew, "ann", peers, :unlocked("oven")) == :not_locked
 
   // Once it's on, the circuit's status makes no difference.
   write(edit crew, "ann", :locked)
   write(edit crew, "cy", each(:isolated, :restored))
-  expect refusal_for(crew, "ann", peers, "oven", :locked) == :already_locked
-  expect refusal_for(crew, "ann", peers, "oven", :unlocked) is none
+  expect refusal_for(crew, "ann", peers, :locked("oven")) == :already_locked
+  expect refusal_for(crew, "ann", peers, :unlocked("oven")) is none
 }
 
 test "a lock that arrives early stops a restoration of its circuit, and nothing else" {
   var ann = Register.new()
   write(edit ann, "ann", :isolated)
   bob = holding([write(edit ann, "ann", :locked)])
-  expect refusal_for(bob, each("ann", "bob"), peers, "oven", :restored) == :locked(["ann"])
-  expect refusal_for(bob, "bob", peers, "lights", :restored) is none
-  expect refusal_for(bob, "bob", peers, "oven", :isolated) is none
+  expect refusal_for(bob, each("ann", "bob"), peers, :restored("oven")) == :locked(["ann"])
+  expect refusal_for(bob, "bob", peers, :restored("lights")) is none
+  expect refusal_for(bob, "bob", peers, :isolated("oven")) is none
 }
 
 test "a sign-off is refused after one's own, or else for one's own locks" {
@@ -56,26 +56,26 @@ test "a sign-off is refused after one's own, or else for one's own locks" {
   write(edit crew, "ann", :locked)
   sign_off(edit crew, "bob")
   for action in [Action.locked, :unlocked] { write(edit crew, "cy", action) }
-  expect refusal_for(crew, "cy", peers, none, :signed_off) is none
+  expect refusal_for(crew, "cy", peers, :signed_off) is none
 
   write(edit crew, "cy", :locked, "lift")
-  expect refusal_for(crew, "cy", peers, none, :signed_off) == :still_locked(["lift"])
+  expect refusal_for(crew, "cy", peers, :signed_off) == :still_locked(["lift"])
   sign_off(edit crew, "cy")
-  expect refusal_for(crew, "cy", peers, none, :signed_off) == :signed_off
+  expect refusal_for(crew, "cy", peers, :signed_off) == :signed_off
 }
 
 test "signing off stops one's own restorations, unless there's nobody else, and nothing more" {
   var crew = Register.new()
   write(edit crew, "ann", :isolated)
   sign_off(edit crew, "cy")
-  expect refusal_for(crew, "cy", peers, "oven", :restored) == :signed_off
-  expect refusal_for(crew, "cy", [], "oven", :restored) is none
-  expect refusal_for(crew, "ann", peers, "oven", :restored) is none
-  expect refusal_for(crew, "cy", peers, "oven", each(:isolated, :locked)) is none
+  expect refusal_for(crew, "cy", peers, :restored("oven")) == :signed_off
+  expect refusal_for(crew, "cy", [], :restored("oven")) is none
+  expect refusal_for(crew, "ann", peers, :restored("oven")) is none
+  expect refusal_for(crew, "cy", peers, each(:isolated("oven"), :locked("oven"))) is none
 
   write(edit crew, "cy", :locked)
-  expect refusal_for(crew, "cy", peers, "oven", :unlocked) is none
-  expect refusal_for(crew, "cy", peers, "oven", :restored) == :locked(["cy"])
+  expect refusal_for(crew, "cy", peers, :unlocked("oven")) is none
+  expect refusal_for(crew, "cy", peers, :restored("oven")) == :locked(["cy"])
 }
 
 fn safety_for_ann(register: Register) -> Safety {

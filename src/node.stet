@@ -6,7 +6,7 @@ import ./locks {
   Locks, Refusal, Safety, awaited_word, is_safe, locks_in, must_refuse, refusal_for, safety_of,
 }
 import ./register { News, Register, Word }
-import ./report { Action, Report }
+import ./report { Deed, Report }
 import ./status { Status, shows_isolation, status_of }
 
 // A message may be lost, delayed or repeated, but it isn't altered.
@@ -163,16 +163,14 @@ pub fn Node.safety(self, circuit: Str) -> Safety {
 }
 
 // Records an electrician's report, and tells the peers. Returning it confirms that it's saved.
-pub fn Node.record(edit self, circuit: Str?, action: Action, clock: Moment) -> Report {
-  require action.suits(circuit)
-  spec is_refused = must_refuse(old @register, old @name, old @peers, circuit, action)
+pub fn Node.record(edit self, deed: Deed, clock: Moment) -> Report {
+  spec is_refused = must_refuse(old @register, old @name, old @peers, deed)
   claim before Radio.send(_, message) {
-    last journal.save(saved) returned _
-      and (action == :signed_off or identical(saved, message.news))
+    last journal.save(saved) returned _ and (deed is :signed_off or identical(saved, message.news))
   }
 
   // A sign-off goes out with every report that the device holds.
-  claim if succeeds and action == :signed_off {
+  claim if succeeds and deed is :signed_off {
     every Radio.send(_, message) returned _ {
       message.news.hands_over(@register) and message.news.word is none
     }
@@ -195,8 +193,7 @@ pub fn Node.record(edit self, circuit: Str?, action: Action, clock: Moment) -> R
 
   // It's the report that was asked for, under a new id, and its history is what the device held.
   claim if succeeds {
-    result.circuit == circuit
-      and result.action == action
+    result.records(deed)
       and result.clock == clock
       and result.id.author == @name
       and not (old @register).known.has(result.id)
@@ -218,29 +215,29 @@ pub fn Node.record(edit self, circuit: Str?, action: Action, clock: Moment) -> R
   claim fails == (old @is_stopped or is_refused or journal.save failed _)
   claim if is_refused { journal.save never called }
   claim if is_refused and not old @is_stopped {
-    fails Refusal(reason) and refusal_for(old @register, @name, @peers, circuit, action) == reason
+    fails Refusal(reason) and refusal_for(old @register, @name, @peers, deed) == reason
   }
 
   if @is_stopped { fail Stopped {} }
-  if refusal_for(@register, @name, @peers, circuit, action) is some(refusal) { fail refusal }
-  report = @register.draft(@name, circuit, action, clock)
+  if refusal_for(@register, @name, @peers, deed) is some(refusal) { fail refusal }
+  report = @register.draft(@name, deed, clock)
   news = News { reports: [report], known: @register.known }
   @learn(news)
-  message = Message { news: news_to_send(news, action, @register) }
+  message = Message { news: news_to_send(news, deed, @register) }
   for peer in @peers { Radio.send(peer, message) }
   report
 }
 
 // Whoever signs off may be gone before anyone can ask him for the reports in its history.
-fn news_to_send(saved: News, action: Action, register: Register) -> News {
+fn news_to_send(saved: News, deed: Deed, register: Register) -> News {
   claim identical(result.known, saved.known)
-  claim if action == :signed_off {
+  claim if deed is :signed_off {
     result.hands_over(register) and result.word is none
   } else {
     identical(result, saved)
   }
 
-  if action != :signed_off { return saved }
+  if deed is not :signed_off { return saved }
   News { reports: register.reports.values(), known: saved.known }
 }
 

@@ -17,13 +17,13 @@ fn start_ann() -> Node { Node.start("ann", ["bob", "cy"]) }
 
 test "a report goes to every peer, and is still there after a restart" {
   var ann = start_ann()
-  report = ann.record("oven", :isolated, now)
+  report = ann.record(:isolated("oven"), now)
   message = Message { news: News { reports: [report] } }
   expect Radio.heard == [("bob", message), ("cy", message)]
 
   ann = start_ann()
   expect ann.status("oven") == :isolated(report.id)
-  expect ann.record("oven", :restored, now).id.number == 2
+  expect ann.record(:restored("oven"), now).id.number == 2
 }
 
 test "a restart brings back the same register, with each history and clock time" {
@@ -31,14 +31,14 @@ test "a restart brings back the same register, with each history and clock time"
   write(edit bob, "bob", :isolated)
   early = write(edit bob, "bob", :restored, clock: now + 1h)
   ann.receive(Message { news: News { reports: [early] } })
-  _ = ann.record("oven", :isolated, now + 1us)
-  _ = ann.record("lights", :restored, now - 1h)
+  _ = ann.record(:isolated("oven"), now + 1us)
+  _ = ann.record(:restored("lights"), now - 1h)
   expect start_ann().register == ann.register
 }
 
 test "a request is answered only if its sender lacks something" {
   var ann = start_ann()
-  report = ann.record("oven", :isolated, now)
+  report = ann.record(:isolated("oven"), now)
   Radio.heard.clear()
 
   ann.receive(Message { news: News {}, request: Request { from: "bob", held: ann.register.held } })
@@ -49,7 +49,7 @@ test "a request is answered only if its sender lacks something" {
 
 test "each peer is asked for all but what's held, and is told of what's only known" {
   var ann = start_ann(), bob = Register.new()
-  _ = ann.record("oven", :isolated, now)
+  _ = ann.record(:isolated("oven"), now)
   held = copy ann.register.held
   write(edit bob, "bob", :restored)
   ann.receive(Message { news: News { known: bob.known } })
@@ -71,7 +71,7 @@ test "a repeated message is saved once" {
 
 test "a restart doesn't bring back an isolation that word of a missing report withdrew" {
   var ann = start_ann(), bob = Register.new()
-  _ = ann.record("oven", :isolated, now)
+  _ = ann.record(:isolated("oven"), now)
   write(edit bob, "bob", :restored)
   ann.receive(Message { news: News { known: bob.known } })
   expect start_ann().status("oven") == :possibly_live(:missing_reports)
@@ -79,7 +79,7 @@ test "a restart doesn't bring back an isolation that word of a missing report wi
 
 test "a node that can't save a restoration stops showing the isolation, and does nothing more" {
   var ann = start_ann(), bob = Register.new()
-  _ = ann.record("oven", :isolated, now)
+  _ = ann.record(:isolated("oven"), now)
   message = Message { news: News { reports: [write(edit bob, "bob", :restored)] } }
   Radio.heard.clear()
 
@@ -87,11 +87,11 @@ test "a node that can't save a restoration stops showing the isolation, and does
   if each(true, false) {
     expect ann.receive(message) fails Stopped {}
   } else {
-    expect ann.record("oven", :restored, now) fails Stopped {}
+    expect ann.record(:restored("oven"), now) fails Stopped {}
   }
 
   expect ann.status("oven") == :possibly_live(:device_down)
-  expect ann.record("oven", :isolated, now) fails Stopped {}
+  expect ann.record(:isolated("oven"), now) fails Stopped {}
   expect ann.receive(message) fails Stopped {}
   expect ann.ask_peers() fails Stopped {}
   expect Radio.heard.is_empty() and Storage.append.calls.size == 2
@@ -101,23 +101,23 @@ test "the number of an unconfirmed report is used again only if that report wasn
   (kept, next_number) = each((0, 1), (99, 1), (100, 2))
   var ann = start_ann()
   Storage.tear = kept
-  expect ann.record("oven", :restored, now) fails Stopped {}
+  expect ann.record(:restored("oven"), now) fails Stopped {}
 
   ann = start_ann()
-  expect ann.record("oven", :isolated, now).id.number == next_number
+  expect ann.record(:isolated("oven"), now).id.number == next_number
 }
 
 test "a refusal saves nothing, sends nothing and uses no number" {
   var ann = start_ann()
-  expect ann.record("oven", :locked, now) fails Refusal.possibly_live
+  expect ann.record(:locked("oven"), now) fails Refusal.possibly_live
   expect Radio.heard.is_empty() and Storage.append.calls.is_empty()
-  expect ann.record("oven", :isolated, now).id.number == 1
+  expect ann.record(:isolated("oven"), now).id.number == 1
 }
 
 test "word is asked for until it's in, even after a restart, and is no use for a later lock" {
   var ann = start_ann()
-  _ = ann.record("oven", :isolated, now)
-  first = ann.record("oven", :locked, now).id
+  _ = ann.record(:isolated("oven"), now)
+  first = ann.record(:locked("oven"), now).id
   message = Message { news: News { word: [Word { lock: first, from: "bob" }] } }
   ann.receive(message)
   ann.receive(message)
@@ -127,8 +127,8 @@ test "word is asked for until it's in, even after a restart, and is no use for a
   ann.ask_peers()
   expect Radio.heard.last()?.1.request?.awaited == [Word { lock: first, from: "cy" }]
 
-  _ = ann.record("oven", :unlocked, now)
-  second = ann.record("oven", :locked, now).id
+  _ = ann.record(:unlocked("oven"), now)
+  second = ann.record(:locked("oven"), now).id
   ann.ask_peers()
   expect Radio.heard.last()?.1.request?.awaited
     == ann.peers.map(from => Word { lock: second, from })
@@ -154,11 +154,11 @@ test "a device gives its own word only for a lock that it holds, and passes on w
 
 test "a node whose save has failed shows no locks, and isn't safe" {
   var ann = Node.start("ann", [])
-  _ = ann.record("oven", :isolated, now)
-  lock = ann.record("oven", :locked, now)
+  _ = ann.record(:isolated("oven"), now)
+  lock = ann.record(:locked("oven"), now)
   expect ann.safety("oven") == :safe(lock.id)
 
   Storage.tear = 100
-  expect ann.record("oven", :unlocked, now) fails Stopped {}
+  expect ann.record(:unlocked("oven"), now) fails Stopped {}
   expect ann.locks().is_empty() and ann.safety("oven") == :no_lock
 }

@@ -1,7 +1,7 @@
 // One device's copy of the register: the reports that it holds, and those that it only knows of.
 import json { Json }
 import ./history { DeviceName, History, ReportId }
-import ./report { Action, Report }
+import ./report { Deed, Report }
 
 // Word that a device has saved one lock.
 pub data Word { lock: ReportId, from: DeviceName }
@@ -62,10 +62,8 @@ pub fn Register.new() -> Register {
 }
 
 // Returns the report that this register's device would write next. It isn't held until it's merged.
-pub fn Register.draft(self, author: Str, circuit: Str?, action: Action, clock: Moment) -> Report {
-  require action.suits(circuit)
-  claim result.id.author == author and result.circuit == circuit and result.action == action
-  claim result.clock == clock
+pub fn Register.draft(self, author: Str, deed: Deed, clock: Moment) -> Report {
+  claim result.id.author == author and result.records(deed) and result.clock == clock
 
   // It can't be mistaken for a report that's already known.
   claim not @known.has(result.id)
@@ -73,7 +71,7 @@ pub fn Register.draft(self, author: Str, circuit: Str?, action: Action, clock: M
   // It has seen just the reports that are held, and so not those that are only known of.
   claim every id: ReportId { result.history.has(id) == @reports.has(id) }
 
-  Report { id: @known.next_id(author), circuit, action, history: Frozen.of(@held), clock }
+  Report.new(@known.next_id(author), deed, @held, clock)
 }
 
 // The news has all that the register knows of, and just those of its reports that the peer lacks.

@@ -2,13 +2,22 @@
 import ./history { History, ReportId }
 
 pub type Circuit = Text
+
+// What someone can record. Everything that makes, refuses or tells of a new report takes one of
+// these.
+pub type Deed =
+  | isolated(Circuit)
+  | restored(Circuit)
+  | locked(Circuit)
+  | unlocked(Circuit)
+  | signed_off
+
+// A deed without its circuit.
 pub type Action = isolated | restored | locked | unlocked | signed_off
 
 pub fn Action.is_about_power(self) -> Bool { self is :isolated | :restored }
 
-// A sign-off belongs to no circuit, and every other report belongs to one.
-pub fn Action.suits(self, circuit: Str?) -> Bool { (circuit is none) == (self == :signed_off) }
-
+// These fields are the journal's format, which is why the deed is kept as a circuit and an action.
 pub data Report {
   id: ReportId,
   circuit: Circuit?,
@@ -18,7 +27,31 @@ pub data Report {
   history: Frozen<History>,
   // The time on the author's clock. It's for people to read, and no rule may look at it.
   clock: Moment,
-} where action.suits(circuit)
+} where (circuit is none) == (action == :signed_off)
+
+pub fn Report.new(take id: ReportId, deed: Deed, take history: History, clock: Moment) -> Report {
+  claim result.records(deed)
+
+  (action, circuit): (Action, Circuit?) = match deed {
+    :isolated(name) => (:isolated, name)
+    :restored(name) => (:restored, name)
+    :locked(name) => (:locked, name)
+    :unlocked(name) => (:unlocked, name)
+    :signed_off => (:signed_off, none)
+  }
+
+  Report { id, circuit, action, history: Frozen.of(history), clock }
+}
+
+pub spec fn Report.records(self, deed: Deed) -> Bool {
+  match deed {
+    :isolated(circuit) => @action == :isolated and @circuit == circuit
+    :restored(circuit) => @action == :restored and @circuit == circuit
+    :locked(circuit) => @action == :locked and @circuit == circuit
+    :unlocked(circuit) => @action == :unlocked and @circuit == circuit
+    :signed_off => @action == :signed_off
+  }
+}
 
 // Two reports are concurrent when neither follows the other. No working device writes reports that
 // have each seen the other, and if any turn up, they count as concurrent too.

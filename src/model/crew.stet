@@ -4,7 +4,7 @@ import /src/agreement { are_consistent }
 import /src/history { DeviceName, ReportId }
 import /src/locks { must_refuse }
 import /src/register { News, Register }
-import /src/report { Action, Report }
+import /src/report { Deed, Report }
 import ./device { Device, Packet, PowerCut, is_answered, is_request_from }
 import ./evidence {
   adds_only, backs_word, fits, forgets_nothing, holds_report, includes, is_same, respects_locks,
@@ -99,24 +99,17 @@ pub fn Crew.new(names: [DeviceName]) -> Crew {
 }
 
 // Returns the report if it's confirmed.
-pub fn Crew.record(
-  edit self,
-  name: Str,
-  circuit: Str?,
-  action: Action,
-  clock: Moment,
-  cut: PowerCut?,
-) -> Report? {
-  require @devices.has(name), action.suits(circuit)
+pub fn Crew.record(edit self, name: Str, deed: Deed, clock: Moment, cut: PowerCut?) -> Report? {
+  require @devices.has(name)
   spec author = old @devices[name].node
-  spec is_refused = must_refuse(author.register, name, author.peers, circuit, action)
+  spec is_refused = must_refuse(author.register, name, author.peers, deed)
   claim succeeds and (result is none) == (cut is not none or is_refused)
   claim if is_refused { has_same_reports(old @devices, @devices) }
   claim succeeds
     and if result is some(report) { holds_report(@devices[name].node.register, report) }
 
   var device = copy @devices[name]
-  (confirmed, sent) = device.record(circuit, action, clock, cut)
+  (confirmed, sent) = device.record(deed, clock, cut)
   proof protection.taking_word_in(
     @devices[name].node.register,
     device.node.register,

@@ -4,8 +4,8 @@ fn Crew.register(self, name: Str) -> Register { @devices[name].node.register }
 
 test "a number that a torn save gave back stands for one report on every device" {
   var crew = Crew.new(["ann", "bob"])
-  expect crew.record("ann", "oven", :isolated, now, PowerCut { during_save: 9 }) is none
-  report = crew.record("ann", "oven", :restored, now, none) else panic("the power is on")
+  expect crew.record("ann", :isolated("oven"), now, PowerCut { during_save: 9 }) is none
+  report = crew.record("ann", :restored("oven"), now, none) else panic("the power is on")
   crew.restart("ann")
 
   // Bob loses power the first time that it arrives, and then gets it twice more.
@@ -19,7 +19,7 @@ test "a number that a torn save gave back stands for one report on every device"
 
 test "a request brings an answer from the peer that it's delivered to" {
   var crew = Crew.new(["ann", "bob", "cy"])
-  _ = crew.record("ann", "oven", :isolated, now, none)
+  _ = crew.record("ann", :isolated("oven"), now, none)
   crew.ask_peers("cy")
   crew.deliver(2, none)
   expect crew.packets.map(packet => packet.to) == ["bob", "cy", "ann", "bob", "cy"]

@@ -5,7 +5,7 @@ import /src/journal { Storage, holds, is_whole }
 import /src/locks { must_refuse, refusal_for }
 import /src/node { Message, Node, Radio, gains_only, has_learned, keeps_all }
 import /src/register { News, Register }
-import /src/report { Action, Report }
+import /src/report { Deed, Report }
 import ./disk { Disk, has_new_entry }
 import ./evidence {
   adds_only, backs_word, fits, forgets_nothing, has_unique_ids, holds_report, includes, is_saved_as,
@@ -63,14 +63,12 @@ pub fn Device.restart(edit self) {
 // Returns the report if it's confirmed, and all that the node sent, even if it then lost power.
 pub fn Device.record(
   edit self,
-  circuit: Str?,
-  action: Action,
+  deed: Deed,
   clock: Moment,
   cut: PowerCut?,
 ) -> (Report?, List<Packet>) {
-  require action.suits(circuit)
   spec before = old @node.register
-  spec is_refused = must_refuse(before, old @node.name, old @node.peers, circuit, action)
+  spec is_refused = must_refuse(before, old @node.name, old @node.peers, deed)
 
   // A crash can't make it use an id again.
   claim every id, _ in @node.register.reports {
@@ -101,7 +99,7 @@ pub fn Device.record(
 
   spec was = @disk.contents
   @disk.cut_after = cut?.during_save
-  (news, confirmed, sent) = call_record(edit @node, edit @disk, circuit, action, clock, @entries)
+  (news, confirmed, sent) = call_record(edit @node, edit @disk, deed, clock, @entries)
   @entries = carry_on(
     edit @node,
     edit @disk,
@@ -209,14 +207,12 @@ spec fn Attempt.led_to(self, node: Node, disk: Disk) -> Bool {
 fn call_record(
   edit node: Node,
   edit disk: Disk,
-  circuit: Str?,
-  action: Action,
+  deed: Deed,
   clock: Moment,
   entries: ProofOnly<List<News>>,
 ) -> (News, Report?, List<Packet>) {
-  require action.suits(circuit)
   spec before = old node.register
-  spec is_refused = must_refuse(before, old node.name, old node.peers, circuit, action)
+  spec is_refused = must_refuse(before, old node.name, old node.peers, deed)
   proved require holds(disk.contents, entries) and is_whole(disk.contents) and not node.is_stopped
   claim node.name == old node.name and node.peers == old node.peers
   claim node.is_stopped == (old disk.cut_after is not none and not is_refused)
@@ -227,8 +223,7 @@ fn call_record(
   claim result.0.reports.size == (if is_refused { 0 } else { 1 })
     and every report in result.0.reports {
       report.id.author == node.name
-        and report.circuit == circuit
-        and report.action == action
+        and report.records(deed)
         and not before.known.has(report.id)
         and (every id: ReportId { report.history.has(id) == before.reports.has(id) })
         and (result.1 is none or identical(result.1, some(report)))
@@ -244,19 +239,19 @@ fn call_record(
   claim every packet in result.2 {
     not node.is_stopped
       and is_announcement(packet.message, node.register)
-      and if action == :signed_off {
+      and if deed is :signed_off {
         includes(node.register, packet.message.news) and packet.message.news.word is none
       } else {
         identical(packet.message.news, result.0)
       }
   }
 
-  draft = node.register.draft(node.name, circuit, action, clock)
-  is_allowed = refusal_for(node.register, node.name, node.peers, circuit, action) is none
+  draft = node.register.draft(node.name, deed, clock)
+  is_allowed = refusal_for(node.register, node.name, node.peers, deed) is none
   news = if is_allowed { News { reports: [draft], known: node.register.known } } else { News {} }
   var outbox = Outbox {}
   confirmed: Report? = with Storage = edit disk, Radio = edit outbox {
-    node.record(circuit, action, clock) catch _ { none }
+    node.record(deed, clock) catch _ { none }
   }
 
   (news, confirmed, outbox.packets)

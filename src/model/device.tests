@@ -10,10 +10,10 @@ fn each_cut() -> PowerCut {
 test "a report that's cut short gives its number back, and one that's whole keeps it" {
   var ann = Device.new("ann", ["bob"])
   cut = each_cut()
-  (confirmed, sent) = ann.record("oven", :restored, now, cut)
+  (confirmed, sent) = ann.record(:restored("oven"), now, cut)
   expect confirmed is none and sent.is_empty()
 
-  (next, sent_next) = ann.record("oven", :isolated, now, none)
+  (next, sent_next) = ann.record(:isolated("oven"), now, none)
   ann.restart()
   expect next?.id.number == if cut.during_save == 999 { 2 } else { 1 }
   expect ann.node.status("oven") is :isolated(_) and sent_next.size == 1

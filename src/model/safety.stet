@@ -52,7 +52,7 @@ pub fn try_to_restore(
     has_the_lock_or_has_left(crew, worker, circuit, lock, restorer)
   }
 
-  crew.record(restorer, circuit, :restored, clock, cut) is not none
+  crew.record(restorer, :restored(circuit), clock, cut) is not none
 }
 
 spec fn shows_safe(crew: Crew, worker: Str, circuit: Str, lock: ReportId) -> Bool {

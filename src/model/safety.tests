@@ -5,8 +5,8 @@ const now = Moment.epoch()
 // The claims would hold of a crew that never showed SAFE TO WORK, so this shows that one does.
 test "a crew gets to SAFE TO WORK, and then nobody can restore the circuit" {
   var team = Crew.new(["ann", "bob", "cy"])
-  _ = team.record("ann", "oven", :isolated, now, none)
-  _ = team.record("ann", "oven", :locked, now, none)
+  _ = team.record("ann", :isolated("oven"), now, none)
+  _ = team.record("ann", :locked("oven"), now, none)
   for _ in 0..2 { settle(edit team) }
   for name in ["ann", "bob", "cy"] { team.restart(name) }
 
@@ -17,10 +17,10 @@ test "a crew gets to SAFE TO WORK, and then nobody can restore the circuit" {
 
 test "it gets there without someone who has signed off, and he can't restore it either" {
   var team = Crew.new(["ann", "cy"])
-  _ = team.record("cy", none, :signed_off, now, none)
+  _ = team.record("cy", :signed_off, now, none)
   settle(edit team)
-  _ = team.record("ann", "oven", :isolated, now, none)
-  _ = team.record("ann", "oven", :locked, now, none)
+  _ = team.record("ann", :isolated("oven"), now, none)
+  _ = team.record("ann", :locked("oven"), now, none)
   for name in ["ann", "cy"] { team.restart(name) }
 
   cut: PowerCut? = each(none, PowerCut { during_save: 999 })

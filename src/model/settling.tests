@@ -1,4 +1,4 @@
-import /src/helpers { circuit_for }
+import /src/helpers { deed_for }
 import /src/locks { awaited_word }
 import /src/report { Action }
 import ./device { PowerCut }
@@ -19,8 +19,8 @@ test "after any moves, a crew settles, and each device has every confirmed repor
   for move in moves {
     match move {
       :record(name, action, cut) => {
-        circuit = circuit_for(action, "oven")
-        if team.record(name.name, circuit, action, Moment.epoch(), cut) is some(report) {
+        deed = deed_for(action, "oven")
+        if team.record(name.name, deed, Moment.epoch(), cut) is some(report) {
           confirmed.push(report.id)
         }
       }

@@ -9,7 +9,7 @@ import /src/journal { Storage }
 import /src/locks { Lock, Locks, Safety }
 import /src/node { Node }
 import /src/register { News, Register, Word }
-import /src/report { Action, Circuit, Report }
+import /src/report { Circuit, Deed, Report }
 import /src/status { Status }
 import ./disk { SimulatedDisk }
 
@@ -40,15 +40,23 @@ fn Checks.count(edit self, status: Status) {
 // A report as it was really made. The sets in this module hold positions in the list of all facts.
 type Fact {
   id: ReportId,
-  circuit: Circuit?,
-  action: Action,
+  deed: Deed,
   clock: Moment,
   had_seen: BitSet,
   // A history that was found to match `had_seen`. That's slow, so others are compared with this.
   checked_history: Frozen<History>? = none,
 }
 
-fn circuit_of(subject: Str?) -> Str { subject else panic("only a sign-off has no circuit") }
+// The report has this fact's deed and time.
+fn Fact.is_told_by(self, report: Report) -> Bool {
+  report.clock == @clock and match @deed {
+    :isolated(circuit) => report.action == :isolated and report.circuit == circuit
+    :restored(circuit) => report.action == :restored and report.circuit == circuit
+    :locked(circuit) => report.action == :locked and report.circuit == circuit
+    :unlocked(circuit) => report.action == :unlocked and report.circuit == circuit
+    :signed_off => report.action == :signed_off
+  }
+}
 
 type Account {
   written: Int = 0,
@@ -65,7 +73,8 @@ pub type Audit {
   positions: Map<ReportId, Size> = Map(),
   // Each circuit's isolations and restorations.
   by_circuit: Map<Circuit, List<Size>> = Map(),
-  locks_and_unlocks: List<Size> = [],
+  // Each comes with the lock that it put on or took off.
+  locks_and_unlocks: List<(Size, Lock)> = [],
   sign_offs: Map<DeviceName, Size> = Map(),
   accounts: Map<DeviceName, Account>,
   circuits: List<Circuit>,
@@ -85,24 +94,18 @@ pub fn Audit.has_seen_a_lock(self) -> Bool { not @locks_and_unlocks.is_empty() }
 pub fn Audit.known_to(self, name: Str) -> BitSet { @accounts[name].known }
 
 // Notes that a device's own report has reached its disk, with what `danger_in` said of it.
-pub fn Audit.note_report(
-  edit self,
-  name: Str,
-  circuit: Str?,
-  action: Action,
-  clock: Moment,
-  danger: Violation?,
-) {
+pub fn Audit.note_report(edit self, name: Str, deed: Deed, clock: Moment, danger: Violation?) {
   if danger is some(violation) { @note_violation(violation) }
   position = @facts.size
   edit account = @accounts[name]
   account.written += 1
   id = ReportId { author: name, number: account.written }
-  @facts.push(Fact { id, circuit, action, clock, had_seen: account.held })
+  @facts.push(Fact { id, deed, clock, had_seen: account.held })
   @positions[id] = position
-  match action {
-    :isolated | :restored => @by_circuit.get_or_insert(circuit_of(circuit), []).push(position)
-    :locked | :unlocked => @locks_and_unlocks.push(position)
+  match deed {
+    :isolated(circuit) | :restored(circuit) => @by_circuit.get_or_insert(circuit, []).push(position)
+    :locked(circuit) | :unlocked(circuit) =>
+      @locks_and_unlocks.push((position, Lock { circuit, owner: name }))
     :signed_off => @sign_offs[name] = position
   }
 
@@ -138,10 +141,10 @@ pub fn Audit.note_message(edit self, name: Str, news: News, sender_knew: BitSet)
 
 // Returns the rule that the device would break by saving this report. Ask before it tries, since a
 // worker who restores their own circuit is no longer shown SAFE TO WORK afterward.
-pub fn danger_in(name: Str, circuit: Str?, action: Action, running: [read Node]) -> Violation? {
-  if action != :restored { return none }
-  worker = try running.first_where(node => node.safety(circuit_of(circuit)) is :safe(_))
-  :restored_while_safe(name, circuit_of(circuit), worker.name)
+pub fn danger_in(name: Str, deed: Deed, running: [read Node]) -> Violation? {
+  :restored(circuit) = deed else return none
+  worker = try running.first_where(node => node.safety(circuit) is :safe(_))
+  :restored_while_safe(name, circuit, worker.name)
 }
 
 // Checks all that a running device holds and shows, apart from its reports' histories.
@@ -235,7 +238,7 @@ fn Audit.expected_status(self, name: Str, circuit: Str) -> Status {
     return :possibly_live(:concurrent_reports)
   }
 
-  if fact.action == :isolated { :isolated(fact.id) } else { :possibly_live(:restored) }
+  if fact.deed is :isolated(_) { :isolated(fact.id) } else { :possibly_live(:restored) }
 }
 
 // Goes through the locks and unlocks that the device holds, in the order that they were really
@@ -243,11 +246,10 @@ fn Audit.expected_status(self, name: Str, circuit: Str) -> Status {
 fn Audit.expected_locks(self, name: Str) -> Locks {
   held = @accounts[name].held
   var on = Locks()
-  for position in @locks_and_unlocks {
+  for (position, lock) in @locks_and_unlocks {
     if not held.has(position) { continue }
     fact = @facts[position]
-    lock = Lock { circuit: circuit_of(fact.circuit), owner: fact.id.author }
-    if fact.action == :locked { on[lock] = fact.id } else { on.swap_remove(lock) }
+    if fact.deed is :locked(_) { on[lock] = fact.id } else { on.swap_remove(lock) }
   }
 
   on
@@ -266,7 +268,7 @@ fn Audit.expected_safety(self, name: Str, circuit: Str, lock: ReportId) -> Safet
 fn Audit.protects(self, circuit: Str, lock: ReportId, isolation: ReportId) -> Bool {
   had_seen = @facts[@positions[isolation]].had_seen
   @accounts.all((name, account) => account.held.has(@positions[lock]) or @sign_offs.has(name))
-    and @by_circuit[circuit].all(at => @facts[at].action != :restored or had_seen.has(at))
+    and @by_circuit[circuit].all(at => @facts[at].deed is not :restored(_) or had_seen.has(at))
 }
 
 // Returns whether any lock that the device has still needs some other device's word.
@@ -299,10 +301,7 @@ fn Audit.has_saved(self, name: Str, register: Register) -> Bool {
   reports = register.reports
   register.word == word and reports.size == held.count() and held.iter().all(position => {
     fact = @facts[position]
-    reports.get(fact.id) is some(report)
-      and report.circuit == fact.circuit
-      and report.action == fact.action
-      and report.clock == fact.clock
+    reports.get(fact.id) is some(report) and fact.is_told_by(report)
   })
 }
 

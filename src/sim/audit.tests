@@ -34,7 +34,7 @@ test "the audit looks as soon as a device records or receives a report" {
 test "the audit notices a report that's changed on a disk, even if the same is still shown" {
   var world = three_devices()
   must_record(edit world, "ann", :restored)
-  _ = world.record("ann", "lights", :isolated)
+  _ = world.record("ann", :isolated("lights"))
 
   // The audit may have met these histories before, or not.
   if each(true, false) { world.settle() }
@@ -154,14 +154,14 @@ test "the audit notices a restoration that's saved, even unconfirmed, while it's
   var world = locked_by_ann()
   blank_memory(edit world, "bob", [])
   if each(true, false) { world.crash_during_save("bob", 100) }
-  _ = world.record("bob", "oven", :restored)
+  _ = world.record("bob", :restored("oven"))
   expect world.audit.violation == :restored_while_safe("bob", "oven", "ann")
 }
 
 test "the audit notices a restoration from a device that has forgotten its sign-off" {
   var world = locked_after_cy_left()
   blank_memory(edit world, "cy", ["ann", "bob"])
-  _ = world.record("cy", "oven", :restored)
+  _ = world.record("cy", :restored("oven"))
   expect world.audit.violation == :restored_while_safe("cy", "oven", "ann")
 }
 

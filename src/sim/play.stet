@@ -25,9 +25,9 @@ pub fn play(scenario: Scenario, seed: Int, say: fn(Str)) -> World {
 fn take_step(edit world: World, step: Step, say: fn(Str)) {
   now = world.network.now
   match step {
-    :record(device, circuit, action) => {
-      outcome = world.record(device, circuit, action)
-      say(stamped(now, wording.describe_attempt(device, circuit, action, outcome, world)))
+    :record(device, deed) => {
+      outcome = world.record(device, deed)
+      say(stamped(now, wording.describe_attempt(device, deed, outcome, world)))
     }
     :wait(seconds) => wait(edit world, seconds, say)
     :change(change) => if make_change(edit world, change) {

@@ -1,4 +1,4 @@
-import /src/helpers { circuit_for }
+import /src/helpers { deed_for }
 import /src/locks { Locks }
 import /src/report { Action }
 import /src/status { Status }
@@ -132,7 +132,7 @@ type Move =
 
 fn Move.step(self) -> Step {
   match self {
-    :record(device, wire, action) => :record(device.name, circuit_for(action, wire.name), action)
+    :record(device, wire, action) => :record(device.name, deed_for(action, wire.name))
     :wait(seconds) => :wait(seconds)
     :set_conditions(loss, repeat, delay) =>
       :change(:set_conditions(Conditions { loss, repeat, delay }))

@@ -1,7 +1,7 @@
 // What happens in a simulation, and the script format that describes it.
 import /src/history { DeviceName }
 import /src/locks { Safety }
-import /src/report { Action, Circuit }
+import /src/report { Circuit, Deed }
 import /src/status { Doubt, Status }
 import ./disk { Percent }
 import ./network { Conditions }
@@ -10,7 +10,7 @@ import ./network { Conditions }
 pub data Scenario { crew: List<DeviceName>, circuits: List<Circuit>, steps: List<Step> }
 
 pub type Step =
-  | record(device: DeviceName, circuit: Circuit?, action: Action)
+  | record(device: DeviceName, deed: Deed)
   | wait(seconds: u32)
   | change(Change)
   | settle
@@ -124,11 +124,11 @@ fn declared_names(keyword: Str, words: [Str]) -> List<Text> {
 
 fn Scenario.parse_step(self, words: [Str]) -> Step {
   match words {
-    ["isolate", name, circuit] => :record(@device(name), @circuit(circuit), :isolated)
-    ["restore", name, circuit] => :record(@device(name), @circuit(circuit), :restored)
-    ["lock", name, circuit] => :record(@device(name), @circuit(circuit), :locked)
-    ["unlock", name, circuit] => :record(@device(name), @circuit(circuit), :unlocked)
-    ["signoff", name] => :record(@device(name), none, :signed_off)
+    ["isolate", name, circuit] => :record(@device(name), :isolated(@circuit(circuit)))
+    ["restore", name, circuit] => :record(@device(name), :restored(@circuit(circuit)))
+    ["lock", name, circuit] => :record(@device(name), :locked(@circuit(circuit)))
+    ["unlock", name, circuit] => :record(@device(name), :unlocked(@circuit(circuit)))
+    ["signoff", name] => :record(@device(name), :signed_off)
     ["wait", time] => :wait(seconds(time))
     ["settle"] => :settle
     ["show"] => :show

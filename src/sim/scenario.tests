@@ -14,11 +14,11 @@ test "comments, blank lines and extra spaces are skipped" {
 }
 
 test "each kind of step is read" {
-  expect step("isolate ann oven") == :record("ann", "oven", :isolated)
-  expect step("restore bob oven") == :record("bob", "oven", :restored)
-  expect step("lock ann oven") == :record("ann", "oven", :locked)
-  expect step("unlock bob oven") == :record("bob", "oven", :unlocked)
-  expect step("signoff bob") == :record("bob", none, :signed_off)
+  expect step("isolate ann oven") == :record("ann", :isolated("oven"))
+  expect step("restore bob oven") == :record("bob", :restored("oven"))
+  expect step("lock ann oven") == :record("ann", :locked("oven"))
+  expect step("unlock bob oven") == :record("bob", :unlocked("oven"))
+  expect step("signoff bob") == :record("bob", :signed_off)
   expect step("wait 7") == :wait(7)
   expect step("network loss 1 repeat 2 delay 3")
     == :change(:set_conditions(Conditions { loss: 1, repeat: 2, delay: 3 }))
@@ -128,7 +128,7 @@ test "so is one that's last in its line, or in the script" {
 test "a comment may hold anything else, and hides nothing on the next line" (note: Text) {
   if note.has('\n') or other_line_ends.any(line_end => note.contains(line_end)) { return }
   expect parse("{header}#{note}\nshow # {note}\r\nrestore ann oven").steps
-    == [:show, :record("ann", "oven", :restored)]
+    == [:show, :record("ann", :restored("oven"))]
 }
 
 test "no text makes the parser panic" (start: Text, rest: Text) {

@@ -2,7 +2,7 @@
 import random
 import /src/history { DeviceName }
 import /src/locks { Lock }
-import /src/report { Circuit }
+import /src/report { Circuit, Deed }
 import ./network { Conditions }
 import ./scenario { Change, Scenario, Step }
 
@@ -44,7 +44,8 @@ pub fn Shift.scenario(self, seed: Int) -> Scenario {
     if @has_locks and rng.chance(0.5) {
       steps.push(pick_lock_step(edit rng, edit tried_locks, device, circuit))
     } else {
-      steps.push(:record(device, circuit, if rng.chance(0.6) { :isolated } else { :restored }))
+      deed: Deed = if rng.chance(0.6) { :isolated(circuit) } else { :restored(circuit) }
+      steps.push(:record(device, deed))
     }
 
     steps.push(:wait(u32(rng.between(0, 10))))
@@ -68,11 +69,11 @@ fn pick_lock_step(
   at = rng.below(tried.size + usual_locks)
   if at < tried.size {
     lock = tried.swap_remove(at)
-    return :record(lock.owner, lock.circuit, :unlocked)
+    return :record(lock.owner, :unlocked(lock.circuit))
   }
 
   tried.push(Lock { circuit, owner })
-  :record(owner, circuit, :locked)
+  :record(owner, :locked(circuit))
 }
 
 // Returns the changes that begin a fault, and those that end it.

@@ -107,7 +107,7 @@ test "sign-offs that are slipped into a shift break no rule" (
   shift = Shift { devices, circuits: 1, reports: 30, conditions, has_locks: true }
   var made_up = shift.scenario(seed), rng = random.stream(seed, 2)
   for name in copy made_up.crew {
-    made_up.steps.insert(rng.below(made_up.steps.size), :record(name, none, :signed_off))
+    made_up.steps.insert(rng.below(made_up.steps.size), :record(name, :signed_off))
   }
 
   expect play(made_up, seed, _ => {}).audit.violation is none

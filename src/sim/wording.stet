@@ -3,7 +3,7 @@ import time
 import unicode
 import /src/history { DeviceName, ReportId }
 import /src/locks { Lock, Locks, Refusal, Safety }
-import /src/report { Action }
+import /src/report { Deed }
 import /src/status { Status }
 import ./audit { Violation }
 import ./scenario { Change }
@@ -11,15 +11,18 @@ import ./world { Outcome, World }
 
 pub fn stamped(second: Int, text: Str) -> Text { "{"{second}s".pad_start(5)}  {text}" }
 
-pub fn describe_attempt(
-  device: Str,
-  circuit: Str?,
-  action: Action,
-  outcome: Outcome,
-  world: World,
-) -> Text {
-  deed = if circuit is some(name) { "reports {name} {action.name}" } else { "signs off" }
-  "{device} {deed}: {describe_outcome(outcome, device, world)}"
+pub fn describe_attempt(device: Str, deed: Deed, outcome: Outcome, world: World) -> Text {
+  "{device} {describe_deed(deed)}: {describe_outcome(outcome, device, world)}"
+}
+
+fn describe_deed(deed: Deed) -> Text {
+  match deed {
+    :isolated(circuit) => "reports {circuit} isolated"
+    :restored(circuit) => "reports {circuit} restored"
+    :locked(circuit) => "reports {circuit} locked"
+    :unlocked(circuit) => "reports {circuit} unlocked"
+    :signed_off => "signs off"
+  }
 }
 
 fn describe_outcome(outcome: Outcome, device: Str, world: World) -> Text {

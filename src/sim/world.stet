@@ -5,7 +5,7 @@ import /src/history { DeviceName, ReportId }
 import /src/journal { Damaged, Storage, WriteFailed }
 import /src/locks { Locks, Refusal, Safety }
 import /src/node { Message, Node, Radio, Stopped }
-import /src/report { Action, Circuit, Report }
+import /src/report { Circuit, Deed, Report }
 import /src/status { Status, overridden_by_isolating }
 import ./audit { Audit, danger_in }
 import ./disk { Percent, SimulatedDisk }
@@ -97,23 +97,23 @@ pub fn World.safety(self, name: Str, circuit: Str) -> Safety {
   node.safety(circuit)
 }
 
-pub fn World.record(edit self, name: Str, circuit: Str?, action: Action) -> Outcome {
+pub fn World.record(edit self, name: Str, deed: Deed) -> Outcome {
   clock = start_time + 1s * @network.now + @devices[name].clock_error
-  danger = danger_in(name, circuit, action, @running_nodes())
+  danger = danger_in(name, deed, @running_nodes())
   edit device = @devices[name]
   edit node = device.node else return :device_down
   is_kept_anyway = device.disk.will_keep_failed_save()  // The save uses up the power cut.
 
   // These have to be found first. Once it's saved, the isolation follows them, and none is left.
-  overridden: List<ReportId> = if action == :isolated and circuit is some(isolated) {
-    overridden_by_isolating(node.register, name, isolated)
+  overridden: List<ReportId> = if deed is :isolated(circuit) {
+    overridden_by_isolating(node.register, name, circuit)
   } else {
     []
   }
 
   var outbox = Outbox {}
   outcome: Outcome = with Storage = edit device.disk, Radio = edit outbox {
-    Outcome.saved(node.record(circuit, action, clock), overridden) catch e {
+    Outcome.saved(node.record(deed, clock), overridden) catch e {
       match e {
         Refusal(refusal) => return :refused(refusal)
         Stopped(_) => :unconfirmed
@@ -121,9 +121,7 @@ pub fn World.record(edit self, name: Str, circuit: Str?, action: Action) -> Outc
     }
   }
 
-  if outcome is :saved(_, _) or is_kept_anyway {
-    @audit.note_report(name, circuit, action, clock, danger)
-  }
+  if outcome is :saved(_, _) or is_kept_anyway { @audit.note_report(name, deed, clock, danger) }
 
   @finish_call(name, outbox)
   @have_audited(name)

@@ -1,3 +1,5 @@
+import /src/helpers { deed_for }
+import /src/report { Action }
 import ./network { Conditions }
 
 pub fn three_devices(seed: Int = 1) -> World { World.new(["ann", "bob", "cy"], ["oven"], seed) }
@@ -8,11 +10,11 @@ fn confirmed(outcome: Outcome) -> Report {
 }
 
 pub fn must_record(edit world: World, name: Str, action: Action) -> ignorable Report {
-  confirmed(world.record(name, "oven", action))
+  confirmed(world.record(name, deed_for(action, "oven")))
 }
 
 pub fn sign_off(edit world: World, name: Str) -> ignorable Report {
-  confirmed(world.record(name, none, :signed_off))
+  confirmed(world.record(name, :signed_off))
 }
 
 // Ann has isolated the oven and locked it, and every device has word of that from the others.
@@ -101,7 +103,7 @@ test "a report that only one disk holds survives a crash of the whole crew" {
   report = must_record(edit world, "ann", :isolated)
   for name in ["ann", "bob", "cy"] { world.crash(name) }
   expect world.all_show(:possibly_live(:device_down))
-  expect world.record("ann", "oven", :restored) == :device_down
+  expect world.record("ann", :restored("oven")) == :device_down
 
   world.wait(each(0..request_period))
   world.settle()
@@ -131,7 +133,7 @@ test "a device that loses power as it restarts stays down, and loses nothing" {
   var world = three_devices()
   must_record(edit world, "ann", :restored)
   world.crash_during_save("ann", 50)
-  expect world.record("ann", "oven", :restored) == :unconfirmed
+  expect world.record("ann", :restored("oven")) == :unconfirmed
 
   world.crash_during_restart("ann", each(0, 50, 100))
   world.restart("ann")
@@ -154,11 +156,11 @@ test "devices come to agree on a network that stays bad" {
 
 test "settling takes 20 seconds once a lock has been saved, even if it's unconfirmed or off" {
   var world = three_devices()
-  expect world.record("ann", "oven", :locked) == :refused(:possibly_live)
+  expect world.record("ann", :locked("oven")) == :refused(:possibly_live)
   must_record(edit world, "ann", :isolated)
   (kept, seconds) = each((99, 7), (100, 20))
   world.crash_during_save("ann", kept)
-  expect world.record("ann", "oven", :locked) == :unconfirmed
+  expect world.record("ann", :locked("oven")) == :unconfirmed
   world.settle()
   expect world.network.now == seconds and world.audit.violation is none
 
@@ -210,7 +212,7 @@ test "a sign-off that's whole on one disk reaches everyone, in the seven seconds
   var world = three_devices()
   (kept, count) = each((0, 0), (99, 0), (100, 1))
   world.crash_during_save("cy", kept)
-  expect world.record("cy", none, :signed_off) == :unconfirmed
+  expect world.record("cy", :signed_off) == :unconfirmed
   for name in ["ann", "bob"] { world.crash(name) }
   world.settle()
   expect world.network.now == 7 and world.audit.violation is none
@@ -226,7 +228,7 @@ test "a sign-off that comes by relay brings its history, even if it was never co
   world.network.conditions = Conditions { loss: 50, repeat: 30, delay: 20 }
   if each(true, false) {
     world.crash_during_save("cy", 100)
-    expect world.record("cy", none, :signed_off) == :unconfirmed
+    expect world.record("cy", :signed_off) == :unconfirmed
   } else {
     sign_off(edit world, "cy")
   }
@@ -241,6 +243,6 @@ test "someone who has signed off can't restore a circuit behind a worker's back"
   if each(true, false) { world.crash("cy") }
   world.restart("cy")
   if each(true, false) { world.crash_during_save("cy", 100) }
-  expect world.record("cy", "oven", :restored) == :refused(:signed_off)
+  expect world.record("cy", :restored("oven")) == :refused(:signed_off)
   expect world.safety("ann", "oven") is :safe(_) and world.audit.violation is none
 }
