@@ -37,7 +37,7 @@ fn take_step(edit world: World, step: Step, say: fn(Str)) {
       say(stamped(now, wording.settling))
       world.settle()
     }
-    :show => for line in wording.screen_lines(world) { say(line) }
+    :show => wording.show(world, say)
     :expectation(devices, circuit, expected) => for device in devices {
       check_expectation(world, device, circuit, expected)
     }

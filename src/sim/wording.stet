@@ -69,14 +69,15 @@ pub fn describe_power_cut(device: Str) -> Text { "{device} loses power during a 
 
 pub const settling = "all faults end, and messages flow again"
 
-// Returns the lines that `show` prints.
-pub fn screen_lines(world: World) -> List<Text> {
+// Passes each line that `show` prints to `say`.
+pub fn show(world: World, say: fn(Str)) {
   locks_by_device = Map.of(world.crew, device => (device, world.locks(device)))
-  status_lines(world, locks_by_device) + lock_lines(world, locks_by_device)
+  show_statuses(world, locks_by_device, say)
+  show_locks(world, locks_by_device, say)
 }
 
-// Returns a table with a line for each circuit and status, and the devices that show it.
-fn status_lines(world: World, locks_by_device: Map<DeviceName, Locks>) -> List<Text> {
+// Says a line for each circuit and status, with the devices that show it.
+fn show_statuses(world: World, locks_by_device: Map<DeviceName, Locks>, say: fn(Str)) {
   var rows = List<List<Text>>()
   for circuit in world.circuits {
     by_text = world.crew.group_by(device => {
@@ -90,21 +91,18 @@ fn status_lines(world: World, locks_by_device: Map<DeviceName, Locks>) -> List<T
     }
   }
 
-  unicode.format_table(rows, []).lines().map(line => copy line)
+  for line in unicode.format_table(rows, []).lines() { say(line) }
 }
 
-// Returns a line for each lock, as its owner's device sees it.
-fn lock_lines(world: World, locks_by_device: Map<DeviceName, Locks>) -> List<Text> {
-  var lines = List<Text>()
+// Says a line for each lock, as its owner's device sees it.
+fn show_locks(world: World, locks_by_device: Map<DeviceName, Locks>, say: fn(Str)) {
   for circuit in world.circuits {
     for owner, locks in locks_by_device {
       if not locks.has(Lock { circuit, owner }) { continue }
       verdict = describe_safety(world.safety(owner, circuit))
-      lines.push("       | {owner}'s lock on {circuit}: {verdict}")
+      say("       | {owner}'s lock on {circuit}: {verdict}")
     }
   }
-
-  lines
 }
 
 pub fn describe_status(status: Status) -> Text {
