@@ -165,31 +165,6 @@ pub fn Node.safety(self, circuit: Str) -> Safety {
 // Records an electrician's report, and tells the peers. Returning it confirms that it's saved.
 pub fn Node.record(edit self, deed: Deed, clock: Moment) -> Report {
   spec is_refused = must_refuse(old @register, old @name, old @peers, deed)
-  claim before Radio.send(_, message) {
-    last journal.save(saved) returned _ and (deed is :signed_off or identical(saved, message.news))
-  }
-
-  // A sign-off goes out with every report that the device holds.
-  claim if succeeds and deed is :signed_off {
-    every Radio.send(_, message) returned _ {
-      message.news.hands_over(@register) and message.news.word is none
-    }
-  }
-
-  claim if succeeds {
-    last journal.save(saved) returned _
-      and saved.reports.size == 1
-      and identical(saved.reports[0], result)
-      and saved.word is none
-  }
-
-  claim if succeeds { @register.reports.has(result.id) } else { @is_stopped or is_refused }
-
-  claim if succeeds {
-    last journal.save(saved) returned _ and gains_only(old @register, @register, saved)
-  } else {
-    identical(@register, old @register)
-  }
 
   // It's the report that was asked for, under a new id, and its history is what the device held.
   claim if succeeds {
@@ -203,12 +178,31 @@ pub fn Node.record(edit self, deed: Deed, clock: Moment) -> Report {
     every id: ReportId { result.history.has(id) == (old @register).reports.has(id) }
   }
 
-  // Each peer is told of it, and of all that the device knew of.
-  claim if succeeds { has_told_each(@peers) } else { Radio.send never called }
+  // It saves one entry, which has that report and what the device knew of, and learns just that.
+  claim journal.save.calls.size <= 1
   claim if succeeds {
-    every Radio.send(_, message) returned _ {
-      message.request is none and identical(message.news.known, old @register.known)
-    }
+    last journal.save(saved) returned _
+      and saved.reports.size == 1
+      and identical(saved.reports[0], result)
+      and identical(saved.known, old @register.known)
+      and saved.word is none
+  }
+
+  claim if succeeds { @register.reports.has(result.id) } else { @is_stopped or is_refused }
+  claim if succeeds {
+    last journal.save(saved) returned _ and gains_only(old @register, @register, saved)
+  } else {
+    identical(@register, old @register)
+  }
+
+  // Only after that save, it sends each peer one message, which announces the report.
+  claim before Radio.send(_, _) { last journal.save returned _ }
+  claim if succeeds {
+    has_told_each(@peers)
+      and last journal.save(saved) returned _
+      and every Radio.send(_, message) returned _ { announces(message, deed, saved, @register) }
+  } else {
+    Radio.send never called
   }
 
   // It fails exactly when the rules for locks refuse it, or this save or an earlier one has failed.
@@ -223,22 +217,29 @@ pub fn Node.record(edit self, deed: Deed, clock: Moment) -> Report {
   report = @register.draft(@name, deed, clock)
   news = News { reports: [report], known: @register.known }
   @learn(news)
-  message = Message { news: news_to_send(news, deed, @register) }
+  message = announcement(deed, news, @register)
   for peer in @peers { Radio.send(peer, message) }
   report
 }
 
-// Whoever signs off may be gone before anyone can ask him for the reports in its history.
-fn news_to_send(saved: News, deed: Deed, register: Register) -> News {
-  claim identical(result.known, saved.known)
-  claim if deed is :signed_off {
-    result.hands_over(register) and result.word is none
-  } else {
-    identical(result, saved)
-  }
+// All that's sent for a new report, given the entry that was saved and the register that now holds
+// it. That's just the entry, unless it's a sign-off. Whoever signs off may be gone before anyone
+// can ask him for the reports in its history, so it goes with every report that the device holds.
+pub spec fn announces(message: Message, deed: Deed, saved: News, register: Register) -> Bool {
+  news = message.news
+  message.request is none
+    and if deed is :signed_off {
+      news.hands_over(register) and identical(news.known, saved.known) and news.word is none
+    } else {
+      identical(news, saved)
+    }
+}
 
-  if deed is not :signed_off { return saved }
-  News { reports: register.reports.values(), known: saved.known }
+fn announcement(deed: Deed, saved: News, register: Register) -> Message {
+  claim announces(result, deed, saved, register)
+
+  if deed is not :signed_off { return Message { news: saved } }
+  Message { news: News { reports: register.reports.values(), known: saved.known } }
 }
 
 // Call this every few seconds. Nothing else is retried, so it's what makes up for lost messages.
