@@ -29,8 +29,9 @@ pub data Report {
   clock: Moment,
 } where (circuit is none) == (action == :signed_off)
 
-pub fn Report.new(take id: ReportId, deed: Deed, take history: History, clock: Moment) -> Report {
-  claim result.records(deed)
+pub fn Report.new(id: ReportId, deed: Deed, history: History, clock: Moment) -> Report {
+  claim result.id == id and result.records(deed) and result.clock == clock
+  claim identical(result.history, Frozen.of(history))
 
   (action, circuit): (Action, Circuit?) = match deed {
     :isolated(name) => (:isolated, name)
