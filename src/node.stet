@@ -196,13 +196,9 @@ pub fn Node.record(edit self, deed: Deed, clock: Moment) -> Report {
   }
 
   // Only after that save, it sends each peer one message, which announces the report.
-  claim before Radio.send(_, _) { last journal.save returned _ }
-  claim if succeeds {
-    has_told_each(@peers)
-      and last journal.save(saved) returned _
-      and every Radio.send(_, message) returned _ { announces(message, deed, saved, @register) }
-  } else {
-    Radio.send never called
+  claim if succeeds { has_told_each(@peers) } else { Radio.send never called }
+  claim before Radio.send(_, message) {
+    last journal.save(saved) returned _ and announces(message, deed, saved, old @register)
   }
 
   // It fails exactly when the rules for locks refuse it, or this save or an earlier one has failed.
@@ -216,30 +212,32 @@ pub fn Node.record(edit self, deed: Deed, clock: Moment) -> Report {
   if refusal_for(@register, @name, @peers, deed) is some(refusal) { fail refusal }
   report = @register.draft(@name, deed, clock)
   news = News { reports: [report], known: @register.known }
-  @learn(news)
   message = announcement(deed, news, @register)
+  @learn(news)
   for peer in @peers { Radio.send(peer, message) }
   report
 }
 
-// All that's sent for a new report, given the entry that was saved and the register that now holds
-// it. That's just the entry, unless it's a sign-off. Whoever signs off may be gone before anyone
-// can ask him for the reports in its history, so it goes with every report that the device holds.
-pub spec fn announces(message: Message, deed: Deed, saved: News, register: Register) -> Bool {
-  news = message.news
+// The message for a new report is the entry that saves it. A sign-off's also has every report that
+// the device held before, since whoever signs off may be gone before anyone can ask him for those.
+pub spec fn announces(message: Message, deed: Deed, entry: News, before: Register) -> Bool {
+  opaque
+
   message.request is none
     and if deed is :signed_off {
-      news.hands_over(register) and identical(news.known, saved.known) and news.word is none
+      identical(message.news.reports, before.reports.values() + entry.reports)
+        and identical(message.news.known, entry.known)
+        and message.news.word is none
     } else {
-      identical(news, saved)
+      identical(message.news, entry)
     }
 }
 
-fn announcement(deed: Deed, saved: News, register: Register) -> Message {
-  claim announces(result, deed, saved, register)
+fn announcement(deed: Deed, entry: News, before: Register) -> Message {
+  claim announces(result, deed, entry, before)
 
-  if deed is not :signed_off { return Message { news: saved } }
-  Message { news: News { reports: register.reports.values(), known: saved.known } }
+  if deed is not :signed_off { return Message { news: entry } }
+  Message { news: News { reports: before.reports.values() + entry.reports, known: entry.known } }
 }
 
 // Call this every few seconds. Nothing else is retried, so it's what makes up for lost messages.

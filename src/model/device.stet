@@ -3,7 +3,7 @@
 import /src/history { DeviceName, ReportId }
 import /src/journal { Storage, holds, is_whole }
 import /src/locks { must_refuse, refusal_for }
-import /src/node { Message, Node, Radio, gains_only, has_learned, keeps_all }
+import /src/node { Message, Node, Radio, announces, gains_only, has_learned, keeps_all }
 import /src/register { News, Register }
 import /src/report { Deed, Report }
 import ./disk { Disk, has_new_entry }
@@ -110,6 +110,14 @@ pub fn Device.record(
   proof handover.taking_news_in(before, @node.register, news)
   proof if not @node.peers.is_empty() {
     signing_off.writing_a_report(@node.name, before, @node.register, news)
+  }
+
+  prove every packet in sent {
+    is_announcement(packet.message, @node.register)
+      and includes(@node.register, packet.message.news)
+      and packet.message.news.word is none
+  } by {
+    handover.announcement_is_held(packet.message, deed, news, before, @node.register)
   }
 
   (confirmed, sent)
@@ -237,17 +245,12 @@ fn call_record(
   }
 
   claim every packet in result.2 {
-    not node.is_stopped
-      and is_announcement(packet.message, node.register)
-      and if deed is :signed_off {
-        includes(node.register, packet.message.news) and packet.message.news.word is none
-      } else {
-        identical(packet.message.news, result.0)
-      }
+    result.1 is not none and announces(packet.message, deed, result.0, before)
   }
 
   draft = node.register.draft(node.name, deed, clock)
   is_allowed = refusal_for(node.register, node.name, node.peers, deed) is none
+  prove is_allowed == not is_refused
   news = if is_allowed { News { reports: [draft], known: node.register.known } } else { News {} }
   var outbox = Outbox {}
   confirmed: Report? = with Storage = edit disk, Radio = edit outbox {

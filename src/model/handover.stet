@@ -1,8 +1,9 @@
 // Why a sign-off never leaves a gap in its history: each message that has one has all of that
 // history which its receiver lacks, and a message is saved whole or not at all.
 import /src/history { ReportId }
-import /src/node { Message }
+import /src/node { Message, announces, gains_only, keeps_all }
 import /src/register { News, Register }
+import /src/report { Deed }
 import ./crew { Devices, none_forgets }
 import ./device { Packet, is_answer_to, is_request_from }
 import ./evidence { adds_only, forgets_nothing, includes }
@@ -87,4 +88,20 @@ pub proof fn packet_stays_complete(packet: Packet, earlier: Devices, later: Devi
   require is_complete(packet, earlier), none_forgets(earlier, later)
 
   claim is_complete(packet, later)
+}
+
+pub proof fn announcement_is_held(
+  message: Message,
+  deed: Deed,
+  entry: News,
+  earlier: Register,
+  later: Register,
+) {
+  require announces(message, deed, entry, earlier)
+  require entry.reports.size == 1, entry.reports[0].records(deed), entry.word is none
+  require not earlier.reports.has(entry.reports[0].id)
+  require keeps_all(earlier, later), includes(later, entry), gains_only(earlier, later, entry)
+
+  claim is_announcement(message, later)
+  claim includes(later, message.news) and message.news.word is none
 }
