@@ -64,6 +64,9 @@ fn replay(entries: [News]) -> Register {
   register
 }
 
+// The next four terms are about one running node, whose reports stay identical. Each has a looser
+// one in src/model/copies.stet, which still holds across a restart.
+
 // The register has all that's in these entries, with each report unchanged, and nothing else.
 pub spec fn is_replay_of(register: Register, entries: [News]) -> Bool {
   holds_no_others = every _, report in register.reports {
@@ -86,6 +89,7 @@ pub spec fn is_replay_of(register: Register, entries: [News]) -> Bool {
     and has_no_other_word
 }
 
+// The register holds a report for each one that's enclosed, and has the rest of the news too.
 pub spec fn has_learned(register: Register, news: News) -> Bool {
   holds_its_reports = every report in news.reports { register.reports.has(report.id) }
   knows_what_it_knew = every id: ReportId {
@@ -99,6 +103,7 @@ pub spec fn has_learned(register: Register, news: News) -> Bool {
   holds_its_reports and knows_what_it_knew and has_its_word
 }
 
+// The later register has all that the earlier one did, with each report unchanged.
 pub spec fn keeps_all(earlier: Register, later: Register) -> Bool {
   keeps_reports = every id, report in earlier.reports {
     later.reports.has(id) and identical(later.reports[id], report)

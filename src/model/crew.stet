@@ -5,12 +5,12 @@ import /src/history { DeviceName, ReportId }
 import /src/locks { must_refuse }
 import /src/register { News, Register }
 import /src/report { Deed, Report }
+import ./copies { fits, has_learned_copies, holds_copy, is_copy, keeps_copies }
 import ./device { Device, Packet, PowerCut, is_answered, is_request_from }
-import ./evidence {
-  adds_only, backs_word, fits, forgets_nothing, holds_report, includes, is_same, respects_locks,
-}
 import ./handover { has_whole_sign_offs, is_complete }
-import ./protection { has_reliable_word, is_fair_step, is_reliable_news }
+import ./protection {
+  backs_word, has_reliable_word, is_fair_step, is_reliable_news, respects_locks,
+}
 import ./signing_off { restores_before_leaving }
 
 pub type Devices = Map<DeviceName, Device>
@@ -52,7 +52,7 @@ pub spec fn is_saved(id: ReportId, devices: Devices) -> Bool {
 }
 
 pub spec fn is_original(report: Report, devices: Devices) -> Bool {
-  devices.has(report.id.author) and holds_report(devices[report.id.author].node.register, report)
+  devices.has(report.id.author) and holds_copy(devices[report.id.author].node.register, report)
 }
 
 pub spec fn is_genuine(register: Register, devices: Devices) -> Bool {
@@ -69,7 +69,7 @@ pub spec fn is_genuine_news(news: News, devices: Devices) -> Bool {
 
 pub spec fn none_forgets(earlier: Devices, later: Devices) -> Bool {
   (every name, device in earlier {
-    later.has(name) and forgets_nothing(device.node.register, later[name].node.register)
+    later.has(name) and keeps_copies(device.node.register, later[name].node.register)
   }) and every name, _ in later { earlier.has(name) }
 }
 
@@ -105,8 +105,7 @@ pub fn Crew.record(edit self, name: Str, deed: Deed, clock: Moment, cut: PowerCu
   spec is_refused = must_refuse(author.register, name, author.peers, deed)
   claim succeeds and (result is none) == (cut is not none or is_refused)
   claim if is_refused { has_same_reports(old @devices, @devices) }
-  claim succeeds
-    and if result is some(report) { holds_report(@devices[name].node.register, report) }
+  claim succeeds and if result is some(report) { holds_copy(@devices[name].node.register, report) }
 
   var device = copy @devices[name]
   (confirmed, sent) = device.record(deed, clock, cut)
@@ -164,7 +163,7 @@ pub fn Crew.deliver(edit self, at: Size, cut: PowerCut?) {
   claim has_same_reports(old @devices, @devices) and @packets.size >= old @packets.size
   claim if cut is none and @devices.has(delivered.to) {
     register = @devices[delivered.to].node.register
-    includes(register, delivered.message.news)
+    has_learned_copies(register, delivered.message.news)
       and is_answered(delivered.message, register, @packets[old @packets.size..])
   }
 
@@ -187,7 +186,7 @@ pub fn Crew.deliver(edit self, at: Size, cut: PowerCut?) {
 fn Crew.update(edit self, device: Device, sent: [Packet]) {
   spec name = device.node.name
   spec register = device.node.register
-  proved require @devices.has(name) and forgets_nothing(@devices[name].node.register, register)
+  proved require @devices.has(name) and keeps_copies(@devices[name].node.register, register)
   proved require every id, report in register.reports {
     id.author == name or is_original(report, @devices)
   }
@@ -199,7 +198,7 @@ fn Crew.update(edit self, device: Device, sent: [Packet]) {
   }
 
   proved require device.node.peers == @devices[name].node.peers
-  proved require every packet in sent { includes(register, packet.message.news) }
+  proved require every packet in sent { has_learned_copies(register, packet.message.news) }
   proved require respects_locks(name, @devices[name].node.register, register)
   proved require device.node.peers.is_empty() or restores_before_leaving(name, register)
   proved require has_reliable_word(register, @devices)
@@ -225,7 +224,7 @@ fn Crew.update(edit self, device: Device, sent: [Packet]) {
   }
 
   prove every packet in sent { is_genuine_news(packet.message.news, later) } by {
-    included_news_is_genuine(packet.message.news, register, later)
+    learned_news_is_genuine(packet.message.news, register, later)
   }
 
   prove is_fair_step(earlier, later)
@@ -260,8 +259,8 @@ proof fn news_stays_genuine(news: News, earlier: Devices, later: Devices) {
   claim is_genuine_news(news, later)
 }
 
-proof fn included_news_is_genuine(news: News, register: Register, devices: Devices) {
-  require is_genuine(register, devices), includes(register, news)
+proof fn learned_news_is_genuine(news: News, register: Register, devices: Devices) {
+  require is_genuine(register, devices), has_learned_copies(register, news)
 
   claim is_genuine_news(news, devices)
 }
@@ -282,6 +281,6 @@ pub proof fn ids_are_unique(crew: Crew, a: Str, b: Str) {
   other = crew.devices[b].node.register
   prove is_genuine(one, crew.devices) and is_genuine(other, crew.devices)
   prove every id, report in one.reports {
-    if other.reports.has(id) { is_same(report, other.reports[id]) }
+    if other.reports.has(id) { is_copy(report, other.reports[id]) }
   }
 }

@@ -6,12 +6,13 @@ import /src/locks { must_refuse, refusal_for }
 import /src/node { Message, Node, Radio, announces, gains_only, has_learned, keeps_all }
 import /src/register { News, Register }
 import /src/report { Deed, Report }
-import ./disk { Disk, has_new_entry }
-import ./evidence {
-  adds_only, backs_word, fits, forgets_nothing, has_unique_ids, holds_report, includes, is_saved_as,
-  respects_locks, takes_word_from,
+import ./copies {
+  fits, gains_only_copies, has_learned_copies, has_unique_ids, holds_copy, is_copy_of_journal,
+  keeps_copies,
 }
+import ./disk { Disk, has_new_entry }
 import ./handover { arrives_whole, has_whole_sign_offs, is_announcement }
+import ./protection { backs_word, respects_locks, takes_word_from }
 import ./signing_off { restores_before_leaving }
 
 // The power fails after this many bytes of a save, and then during each of these restarts.
@@ -29,11 +30,11 @@ pub type Device { pub readonly node: Node, disk: Disk, entries: ProofOnly<List<N
   // What the node has in memory is exactly what's on its disk.
   claim not @node.is_stopped
   claim holds(@disk.contents, @entries) and is_whole(@disk.contents)
-  claim is_saved_as(@node.register, @entries)
+  claim is_copy_of_journal(@node.register, @entries)
 
   // It can always start again, and has lost nothing when it does.
   claim every method {
-    succeeds and forgets_nothing(old @node.register, @node.register)
+    succeeds and keeps_copies(old @node.register, @node.register)
   }
   claim every method {
     @node.name == old @node.name and @node.peers == old @node.peers
@@ -53,10 +54,10 @@ pub fn Device.new(name: Str, peers: [DeviceName]) -> Device {
 
 // Crashes and restarts. It gains nothing by that, either.
 pub fn Device.restart(edit self) {
-  claim forgets_nothing(@node.register, old @node.register)
+  claim keeps_copies(@node.register, old @node.register)
 
   started = start(edit @disk, @node.name, @node.peers, [], @entries)
-  proof evidence.same_entries_give_the_same(@node.register, started.register, @entries)
+  proof copies.same_entries_give_the_same(@node.register, started.register, @entries)
   @node = started
 }
 
@@ -80,7 +81,7 @@ pub fn Device.record(
   }
 
   // Not even a report that isn't confirmed gets past a refusal.
-  claim if is_refused { forgets_nothing(@node.register, before) }
+  claim if is_refused { keeps_copies(@node.register, before) }
   claim respects_locks(@node.name, before, @node.register)
   claim if not @node.peers.is_empty() and restores_before_leaving(@node.name, before) {
     restores_before_leaving(@node.name, @node.register)
@@ -94,8 +95,9 @@ pub fn Device.record(
 
   // Whatever it confirms or sends is on its disk.
   claim succeeds and (result.0 is none) == (cut is not none or is_refused)
-  claim succeeds and if result.0 is some(report) { holds_report(@node.register, report) }
-  claim succeeds and every packet in result.1 { includes(@node.register, packet.message.news) }
+  claim succeeds and if result.0 is some(report) { holds_copy(@node.register, report) }
+  claim succeeds
+    and every packet in result.1 { has_learned_copies(@node.register, packet.message.news) }
 
   spec was = @disk.contents
   @disk.cut_after = cut?.during_save
@@ -106,7 +108,7 @@ pub fn Device.record(
     cut,
     proof_only(Attempt { register: before, contents: was, entries: @entries, news }),
   )
-  proof evidence.allowed_news_respects_locks(@node.name, before, @node.register, news)
+  proof protection.allowed_news_respects_locks(@node.name, before, @node.register, news)
   proof handover.taking_news_in(before, @node.register, news)
   proof if not @node.peers.is_empty() {
     signing_off.writing_a_report(@node.name, before, @node.register, news)
@@ -114,7 +116,7 @@ pub fn Device.record(
 
   prove every packet in sent {
     is_announcement(packet.message, @node.register)
-      and includes(@node.register, packet.message.news)
+      and has_learned_copies(@node.register, packet.message.news)
       and packet.message.news.word is none
   } by {
     handover.announcement_is_held(packet.message, deed, news, before, @node.register)
@@ -127,15 +129,16 @@ pub fn Device.record(
 pub fn Device.receive(edit self, message: Message, cut: PowerCut?) -> List<Packet> {
   spec before = old @node.register
   proved require fits(message.news, @node.register)
-  claim adds_only(before, @node.register, message.news)
-  claim if cut is none { includes(@node.register, message.news) }
+  claim gains_only_copies(before, @node.register, message.news)
+  claim if cut is none { has_learned_copies(@node.register, message.news) }
   claim takes_word_from(before, @node.register, message.news)
   claim if has_whole_sign_offs(before) and arrives_whole(message.news, before) {
     has_whole_sign_offs(@node.register)
   }
 
   // Whatever it sends is on its disk.
-  claim succeeds and every packet in result { includes(@node.register, packet.message.news) }
+  claim succeeds
+    and every packet in result { has_learned_copies(@node.register, packet.message.news) }
   claim succeeds
     and every packet in result { backs_word(@node.name, @node.register, packet.message.news) }
 
@@ -156,7 +159,8 @@ pub fn Device.receive(edit self, message: Message, cut: PowerCut?) -> List<Packe
 }
 
 pub fn Device.ask_peers(self) -> List<Packet> {
-  claim succeeds and every packet in result { includes(@node.register, packet.message.news) }
+  claim succeeds
+    and every packet in result { has_learned_copies(@node.register, packet.message.news) }
   claim succeeds and every packet in result { packet.message.news.word is none }
   claim succeeds and result.size == @node.peers.size and every at, packet in result {
     packet.to == @node.peers[at] and is_request_from(packet.message, @node)
@@ -277,7 +281,7 @@ fn call_receive(
   }.led_to(node, disk)
 
   claim every packet in result {
-    not node.is_stopped and includes(node.register, packet.message.news)
+    not node.is_stopped and has_learned_copies(node.register, packet.message.news)
   }
 
   claim every packet in result { backs_word(node.name, node.register, packet.message.news) }
@@ -300,16 +304,17 @@ fn carry_on(
   attempt: ProofOnly<Attempt>,
 ) -> ProofOnly<List<News>> {
   spec before = attempt.register
-  proved require is_saved_as(before, attempt.entries) and fits(attempt.news, before)
+  proved require is_copy_of_journal(before, attempt.entries) and fits(attempt.news, before)
   proved require attempt.led_to(node, disk)
-  claim succeeds and holds(disk.contents, result) and is_saved_as(node.register, result)
+  claim succeeds and holds(disk.contents, result) and is_copy_of_journal(node.register, result)
   claim is_whole(disk.contents) and not node.is_stopped
   claim node.name == old node.name and node.peers == old node.peers
-  claim forgets_nothing(before, node.register) and adds_only(before, node.register, attempt.news)
+  claim keeps_copies(before, node.register)
+    and gains_only_copies(before, node.register, attempt.news)
   claim takes_word_from(before, node.register, attempt.news)
-  claim includes(node.register, attempt.news) or forgets_nothing(node.register, before)
+  claim has_learned_copies(node.register, attempt.news) or keeps_copies(node.register, before)
   claim if not old node.is_stopped {
-    identical(node, old node) and includes(node.register, attempt.news)
+    identical(node, old node) and has_learned_copies(node.register, attempt.news)
   }
 
   spec is_written = has_new_entry(attempt.contents, disk.contents)
@@ -318,13 +323,13 @@ fn carry_on(
   if node.is_stopped {
     node = start(edit disk, node.name, node.peers, cut?.during_restarts else [], entries)
   } else {
-    proof evidence.learning_is_saved(before, node.register, attempt.entries, attempt.news)
+    proof copies.learning_is_saved(before, node.register, attempt.entries, attempt.news)
   }
 
   proof if is_written {
-    evidence.one_more_entry(before, node.register, attempt.entries, attempt.news)
+    copies.one_more_entry(before, node.register, attempt.entries, attempt.news)
   } else {
-    evidence.same_entries_give_the_same(before, node.register, attempt.entries)
+    copies.same_entries_give_the_same(before, node.register, attempt.entries)
   }
 
   entries
@@ -341,7 +346,7 @@ fn start(
   proved require holds(disk.contents, entries) and has_unique_ids(entries)
   claim succeeds and result.name == name and result.peers == peers and not result.is_stopped
   claim holds(disk.contents, entries) and is_whole(disk.contents)
-  claim if succeeds { is_saved_as(result.register, entries) }
+  claim if succeeds { is_copy_of_journal(result.register, entries) }
 
   for count in cuts {
     disk.cut_after = count
@@ -368,7 +373,7 @@ fn start_once(
   }
 
   claim if succeeds {
-    is_whole(disk.contents) and is_saved_as(result.register, entries)
+    is_whole(disk.contents) and is_copy_of_journal(result.register, entries)
   }
 
   with Storage = edit disk { Node.start(name, peers) }

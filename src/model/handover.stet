@@ -4,9 +4,9 @@ import /src/history { ReportId }
 import /src/node { Message, announces, gains_only, keeps_all }
 import /src/register { News, Register }
 import /src/report { Deed }
+import ./copies { gains_only_copies, has_learned_copies, keeps_copies }
 import ./crew { Devices, none_forgets }
 import ./device { Packet, is_answer_to, is_request_from }
-import ./evidence { adds_only, forgets_nothing, includes }
 
 // The register holds every report in the history of each sign-off that it holds.
 pub spec fn has_whole_sign_offs(register: Register) -> Bool {
@@ -56,8 +56,8 @@ pub spec fn is_announcement(message: Message, register: Register) -> Bool {
 }
 
 pub proof fn taking_news_in(earlier: Register, later: Register, news: News) {
-  require forgets_nothing(earlier, later), adds_only(earlier, later, news)
-  require includes(later, news) or forgets_nothing(later, earlier)
+  require keeps_copies(earlier, later), gains_only_copies(earlier, later, news)
+  require has_learned_copies(later, news) or keeps_copies(later, earlier)
 
   claim if has_whole_sign_offs(earlier) and arrives_whole(news, earlier) {
     has_whole_sign_offs(later)
@@ -100,8 +100,10 @@ pub proof fn announcement_is_held(
   require announces(message, deed, entry, earlier)
   require entry.reports.size == 1, entry.reports[0].records(deed), entry.word is none
   require not earlier.reports.has(entry.reports[0].id)
-  require keeps_all(earlier, later), includes(later, entry), gains_only(earlier, later, entry)
+  require keeps_all(earlier, later),
+    has_learned_copies(later, entry),
+    gains_only(earlier, later, entry)
 
   claim is_announcement(message, later)
-  claim includes(later, message.news) and message.news.word is none
+  claim has_learned_copies(later, message.news) and message.news.word is none
 }

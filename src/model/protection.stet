@@ -2,8 +2,8 @@
 import /src/history { History, ReportId }
 import /src/locks { has_lock }
 import /src/register { News, Register, Word }
+import ./copies { gains_only_copies, has_learned_copies, holds_copy, keeps_copies }
 import ./crew { Devices, is_genuine, none_forgets }
-import ./evidence { backs_word, forgets_nothing, holds_report, respects_locks, takes_word_from }
 
 // Its owner's device still has this lock on the circuit.
 pub spec fn is_on(lock: ReportId, circuit: Str?, devices: Devices) -> Bool {
@@ -40,6 +40,33 @@ pub spec fn is_reliable_news(news: News, devices: Devices) -> Bool {
   }
 }
 
+// Any new word came in the news, and the later register knows of all that came with it.
+pub spec fn takes_word_from(earlier: Register, later: Register, news: News) -> Bool {
+  every word in later.word {
+    earlier.word.has(word) or (news.has_word(word) and has_learned_copies(later, news))
+  }
+}
+
+// Any word in the news is true of this device or was told to it, and goes with all that it knows
+// of.
+pub spec fn backs_word(name: Str, register: Register, news: News) -> Bool {
+  every word: Word {
+    if news.has_word(word) {
+      (register.word.has(word) or (word.from == name and register.reports.has(word.lock)))
+        and identical(news.known, register.known)
+    }
+  }
+}
+
+// This device has made no new restoration of a circuit on which it had anyone's lock.
+pub spec fn respects_locks(name: Str, earlier: Register, later: Register) -> Bool {
+  every id, report in later.reports {
+    if id.author == name and report.action == :restored and not earlier.reports.has(id) {
+      every lock, _ in earlier.reports { not has_lock(earlier, report.circuit, lock) }
+    }
+  }
+}
+
 // No device has lost anything, or made a restoration of a circuit on which it had a lock.
 pub spec fn is_fair_step(earlier: Devices, later: Devices) -> Bool {
   opaque
@@ -63,9 +90,7 @@ pub proof fn held_lock_is_on(register: Register, lock: ReportId, circuit: Str?, 
 
 proof fn stays_on_with_less(less: Register, more: Register, lock: ReportId, circuit: Str?) {
   require has_lock(more, circuit, lock), less.reports.has(lock)
-  require every id, report in less.reports {
-    id.author != lock.author or holds_report(more, report)
-  }
+  require every id, report in less.reports { id.author != lock.author or holds_copy(more, report) }
 
   claim has_lock(less, circuit, lock)
 }
@@ -89,7 +114,7 @@ proof fn word_stays_reliable(word: Word, known: History, earlier: Devices, later
     owner_had = earlier[lock.author].node.register
     stays_on_with_less(owner_had, later[lock.author].node.register, lock, report.circuit)
     held_lock_is_on(was, lock, report.circuit, earlier)
-    prove holds_report(now, was.reports[id])
+    prove holds_copy(now, was.reports[id])
   }
 }
 
@@ -118,7 +143,7 @@ pub proof fn news_stays_reliable(news: News, earlier: Devices, later: Devices) {
 // A device that takes in word also comes to know of all that came with it.
 pub proof fn taking_word_in(earlier: Register, later: Register, news: News, devices: Devices) {
   require has_reliable_word(earlier, devices), is_reliable_news(news, devices)
-  require forgets_nothing(earlier, later), takes_word_from(earlier, later, news)
+  require keeps_copies(earlier, later), takes_word_from(earlier, later, news)
 
   claim has_reliable_word(later, devices)
 }
@@ -128,4 +153,20 @@ pub proof fn giving_word_out(name: Str, news: News, devices: Devices) {
   require backs_word(name, devices[name].node.register, news)
 
   claim is_reliable_news(news, devices)
+}
+
+pub proof fn allowed_news_respects_locks(
+  name: Str,
+  earlier: Register,
+  later: Register,
+  news: News,
+) {
+  require gains_only_copies(earlier, later, news)
+  require every report in news.reports {
+    if report.action == :restored {
+      every lock, _ in earlier.reports { not has_lock(earlier, report.circuit, lock) }
+    }
+  }
+
+  claim respects_locks(name, earlier, later)
 }

@@ -2,7 +2,7 @@
 import /src/history { ReportId }
 import /src/register { News, Register, has_sign_off }
 import /src/report { Report }
-import ./evidence { adds_only, holds_report }
+import ./copies { gains_only_copies, holds_copy }
 
 // If this device has signed off, its sign-off had seen every restoration that it has made.
 pub spec fn restores_before_leaving(name: Str, register: Register) -> Bool {
@@ -18,13 +18,13 @@ pub spec fn restores_before_leaving(name: Str, register: Register) -> Bool {
 }
 
 pub proof fn writing_nothing(name: Str, earlier: Register, later: Register) {
-  require every id, report in later.reports { id.author != name or holds_report(earlier, report) }
+  require every id, report in later.reports { id.author != name or holds_copy(earlier, report) }
 
   claim if restores_before_leaving(name, earlier) { restores_before_leaving(name, later) }
 }
 
 pub proof fn writing_a_report(name: Str, earlier: Register, later: Register, news: News) {
-  require adds_only(earlier, later, news), news.reports.size <= 1
+  require gains_only_copies(earlier, later, news), news.reports.size <= 1
   require every report in news.reports {
     not (report.action == :restored and has_sign_off(earlier.reports, name))
       and every id: ReportId { report.history.has(id) == earlier.reports.has(id) }
@@ -35,7 +35,7 @@ pub proof fn writing_a_report(name: Str, earlier: Register, later: Register, new
 
 pub proof fn author_has_it_too(name: Str, holder: Register, authors: Register) {
   require has_sign_off(holder.reports, name)
-  require every id, report in holder.reports { id.author != name or holds_report(authors, report) }
+  require every id, report in holder.reports { id.author != name or holds_copy(authors, report) }
 
   claim has_sign_off(authors.reports, name)
 }
@@ -45,8 +45,8 @@ pub proof fn reveals_restoration(holder: Register, authors: Register, restoratio
   spec name = restoration.id.author
 
   require has_sign_off(holder.reports, name), restores_before_leaving(name, authors)
-  require every id, report in holder.reports { id.author != name or holds_report(authors, report) }
-  require restoration.action == :restored, holds_report(authors, restoration)
+  require every id, report in holder.reports { id.author != name or holds_copy(authors, report) }
+  require restoration.action == :restored, holds_copy(authors, restoration)
 
   claim holder.known.has(restoration.id)
 }
