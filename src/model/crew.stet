@@ -7,11 +7,11 @@ import /src/register { News, Register }
 import /src/report { Deed, Report }
 import ./copies { fits, has_learned_copies, holds_copy, is_copy, keeps_copies }
 import ./device { Device, Packet, PowerCut, is_answered, is_request_from }
-import ./handover { has_whole_sign_offs, is_complete }
 import ./protection {
   backs_word, has_reliable_word, is_fair_step, is_reliable_news, respects_locks,
 }
-import ./signing_off { restores_before_leaving }
+import ./sign_off_as_word { restores_before_leaving }
+import ./sign_off_history { asks_honestly, has_whole_sign_offs, would_arrive_whole }
 
 pub type Devices = Map<DeviceName, Device>
 
@@ -25,24 +25,25 @@ pub type Crew {
     every other, _ in @devices { other == name or device.node.peers.has(other) }
   }
 
-  // Each report that's held, sent or known of is on its author's disk, just as it is everywhere
+  // 1. Each report that's held, sent or known of is on its author's disk, just as it is everywhere
   // else.
   claim every _, device in @devices { is_genuine(device.node.register, @devices) }
   claim every packet in @packets { is_genuine_news(packet.message.news, @devices) }
 
-  // All word is true, and goes with knowledge of any restoration that its lock came too late to
-  // stop.
+  // 2. All word is true, and goes with knowledge of any restoration that its lock came too late to
+  // stop (protection.stet).
   claim every _, device in @devices { has_reliable_word(device.node.register, @devices) }
   claim every packet in @packets { is_reliable_news(packet.message.news, @devices) }
 
-  // Nobody who has a peer makes a restoration after signing off.
+  // 3. Nobody who has a peer makes a restoration after signing off (sign_off_as_word.stet).
   claim every name, device in @devices {
     device.node.peers.is_empty() or restores_before_leaving(name, device.node.register)
   }
 
-  // A device that holds a sign-off holds every report in its history.
+  // 4. A device that holds a sign-off holds every report in its history (sign_off_history.stet).
   claim every _, device in @devices { has_whole_sign_offs(device.node.register) }
-  claim every packet in @packets { is_complete(packet, @devices) }
+  claim every packet in @packets { would_arrive_whole(packet, @devices) }
+  claim every packet in @packets { asks_honestly(packet, @devices) }
 
   // Nothing fails, and no device ever loses or changes a report.
   claim every method { succeeds and none_forgets(old @devices, @devices) }
@@ -115,8 +116,10 @@ pub fn Crew.record(edit self, name: Str, deed: Deed, clock: Moment, cut: PowerCu
     News {},
     @devices,
   )
-  prove every packet in sent { is_complete(packet, @devices) } by {
-    handover.announcing(packet, device.node.register, @devices)
+  prove every packet in sent {
+    would_arrive_whole(packet, @devices) and asks_honestly(packet, @devices)
+  } by {
+    sign_off_history.announcing(packet, device.node.register, @devices)
   }
 
   @update(device, sent)
@@ -134,7 +137,7 @@ pub fn Crew.restart(edit self, name: Str) {
     News {},
     @devices,
   )
-  proof signing_off.writing_nothing(name, @devices[name].node.register, device.node.register)
+  proof sign_off_as_word.writing_nothing(name, @devices[name].node.register, device.node.register)
   @update(device, [])
 }
 
@@ -150,8 +153,10 @@ pub fn Crew.ask_peers(edit self, name: Str) {
 
   device = copy @devices[name]
   sent = device.ask_peers()
-  prove every packet in sent { is_complete(packet, @devices) } by {
-    handover.asking(packet, name, @devices)
+  prove every packet in sent {
+    would_arrive_whole(packet, @devices) and asks_honestly(packet, @devices)
+  } by {
+    sign_off_history.asking(packet, name, @devices)
   }
 
   @update(device, sent)
@@ -173,20 +178,28 @@ pub fn Crew.deliver(edit self, at: Size, cut: PowerCut?) {
   spec before = device.node.register
   sent = device.receive(packet.message, cut)
   proof protection.taking_word_in(before, device.node.register, packet.message.news, @devices)
-  proof signing_off.writing_nothing(device.node.name, before, device.node.register)
-  prove handover.arrives_whole(packet.message.news, before)
-  prove every answer in sent { is_complete(answer, @devices) } by {
-    handover.answering(answer, packet, device.node.register, @devices)
+  proof sign_off_as_word.writing_nothing(device.node.name, before, device.node.register)
+  prove sign_off_history.arrives_whole(packet.message.news, before)
+  prove every answer in sent {
+    would_arrive_whole(answer, @devices) and asks_honestly(answer, @devices)
+  } by {
+    sign_off_history.answering(answer, packet, device.node.register, @devices)
   }
 
   @update(device, sent)
 }
 
-// Puts back a device that has taken a step, and adds what it sent.
+// Puts back a device that has taken a step, and adds what it sent. What it requires and what it
+// proves are both numbered by the four arguments in Crew's claims.
 fn Crew.update(edit self, device: Device, sent: [Packet]) {
   spec name = device.node.name
   spec register = device.node.register
+
+  // It's the same device, and has lost nothing.
   proved require @devices.has(name) and keeps_copies(@devices[name].node.register, register)
+  proved require device.node.peers == @devices[name].node.peers
+
+  // 1. Each report that it holds or knows of is its own or its author's, and it sent no others.
   proved require every id, report in register.reports {
     id.author == name or is_original(report, @devices)
   }
@@ -197,14 +210,23 @@ fn Crew.update(edit self, device: Device, sent: [Packet]) {
     }
   }
 
-  proved require device.node.peers == @devices[name].node.peers
   proved require every packet in sent { has_learned_copies(register, packet.message.news) }
+
+  // 2. It restored nothing under a lock, its word is reliable, and it gave only word that it can
+  //    back.
   proved require respects_locks(name, @devices[name].node.register, register)
-  proved require device.node.peers.is_empty() or restores_before_leaving(name, register)
   proved require has_reliable_word(register, @devices)
   proved require every packet in sent { backs_word(name, register, packet.message.news) }
+
+  // 3. It restored nothing after signing off.
+  proved require device.node.peers.is_empty() or restores_before_leaving(name, register)
+
+  // 4. The sign-offs that it holds and sent have their histories.
   proved require has_whole_sign_offs(register)
-  proved require every packet in sent { is_complete(packet, @devices) }
+  proved require every packet in sent {
+    would_arrive_whole(packet, @devices) and asks_honestly(packet, @devices)
+  }
+
   claim @devices.has(name) and identical(@devices[name], device)
   claim every other, kept in old @devices { other == name or identical(@devices[other], kept) }
   claim identical(@packets, old @packets + sent)
@@ -213,6 +235,8 @@ fn Crew.update(edit self, device: Device, sent: [Packet]) {
   @devices[device.node.name] = device
   spec later = @devices
   prove none_forgets(earlier, later)
+
+  // 1. Reports stay genuine, since their authors have lost nothing.
   prove is_genuine(register, later)
   prove every _, kept in earlier { is_genuine(kept.node.register, later) } by {
     register_stays_genuine(kept.node.register, earlier, later)
@@ -227,6 +251,7 @@ fn Crew.update(edit self, device: Device, sent: [Packet]) {
     learned_news_is_genuine(packet.message.news, register, later)
   }
 
+  // 2. Word stays reliable, since nobody has restored a circuit under a lock.
   prove is_fair_step(earlier, later)
   prove every _, each_device in later { has_reliable_word(each_device.node.register, later) } by {
     protection.register_stays_reliable(each_device.node.register, earlier, later)
@@ -240,8 +265,12 @@ fn Crew.update(edit self, device: Device, sent: [Packet]) {
     protection.giving_word_out(name, packet.message.news, later)
   }
 
-  prove every packet in @packets + sent { is_complete(packet, later) } by {
-    handover.packet_stays_complete(packet, earlier, later)
+  // 3 is about one device at a time, so it needs no step.
+  // 4. Sign-offs still arrive whole, since their receivers have lost nothing.
+  prove every packet in @packets + sent {
+    would_arrive_whole(packet, later) and asks_honestly(packet, later)
+  } by {
+    sign_off_history.delaying(packet, earlier, later)
   }
 
   @packets.extend(sent)

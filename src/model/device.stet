@@ -11,9 +11,9 @@ import ./copies {
   keeps_copies,
 }
 import ./disk { Disk, has_new_entry }
-import ./handover { arrives_whole, has_whole_sign_offs, is_announcement }
 import ./protection { backs_word, respects_locks, takes_word_from }
-import ./signing_off { restores_before_leaving }
+import ./sign_off_as_word { restores_before_leaving }
+import ./sign_off_history { arrives_whole, hands_over_if_signing_off, has_whole_sign_offs }
 
 // The power fails after this many bytes of a save, and then during each of these restarts.
 pub data PowerCut { during_save: Size, during_restarts: List<Size> = [] }
@@ -91,7 +91,10 @@ pub fn Device.record(
   claim succeeds and every packet in result.1 { packet.message.news.word is none }
 
   claim if has_whole_sign_offs(before) { has_whole_sign_offs(@node.register) }
-  claim succeeds and every packet in result.1 { is_announcement(packet.message, @node.register) }
+  claim succeeds and every packet in result.1 {
+    packet.message.request is none
+      and hands_over_if_signing_off(packet.message.news, @node.register)
+  }
 
   // Whatever it confirms or sends is on its disk.
   claim succeeds and (result.0 is none) == (cut is not none or is_refused)
@@ -109,17 +112,18 @@ pub fn Device.record(
     proof_only(Attempt { register: before, contents: was, entries: @entries, news }),
   )
   proof protection.allowed_news_respects_locks(@node.name, before, @node.register, news)
-  proof handover.taking_news_in(before, @node.register, news)
+  proof sign_off_history.taking_news_in(before, @node.register, news)
   proof if not @node.peers.is_empty() {
-    signing_off.writing_a_report(@node.name, before, @node.register, news)
+    sign_off_as_word.writing_a_report(@node.name, before, @node.register, news)
   }
 
   prove every packet in sent {
-    is_announcement(packet.message, @node.register)
+    packet.message.request is none
+      and hands_over_if_signing_off(packet.message.news, @node.register)
       and has_learned_copies(@node.register, packet.message.news)
       and packet.message.news.word is none
   } by {
-    handover.announcement_is_held(packet.message, deed, news, before, @node.register)
+    sign_off_history.announcement_is_held(packet.message, deed, news, before, @node.register)
   }
 
   (confirmed, sent)
@@ -154,7 +158,7 @@ pub fn Device.receive(edit self, message: Message, cut: PowerCut?) -> List<Packe
     cut,
     proof_only(Attempt { register: before, contents: was, entries: @entries, news: message.news }),
   )
-  proof handover.taking_news_in(before, @node.register, message.news)
+  proof sign_off_history.taking_news_in(before, @node.register, message.news)
   sent
 }
 

@@ -7,7 +7,7 @@ import /src/report { Report }
 import ./crew { Crew, has_same_reports, ids_are_unique, is_original }
 import ./device { PowerCut }
 import ./protection { has_reliable_word, held_lock_is_on, is_reliable }
-import ./signing_off
+import ./sign_off_as_word
 
 // While one device shows SAFE TO WORK, the isolation that it shows follows every restoration of
 // that circuit that any device has saved.
@@ -80,7 +80,7 @@ proof fn has_the_lock_or_has_left(
   claim has_lock(theirs, circuit, lock) or (other != worker and has_sign_off(theirs.reports, other))
 
   if is_excused(crew, worker, other) {
-    signing_off.author_has_it_too(other, crew.devices[worker].node.register, theirs)
+    sign_off_as_word.author_has_it_too(other, crew.devices[worker].node.register, theirs)
   } else {
     word_is_in(crew, worker, circuit, lock, other)
     held_lock_is_on(theirs, lock, circuit, crew.devices)
@@ -101,7 +101,7 @@ proof fn restoration_is_held(
 
   authors = crew.devices[report.id.author].node.register
   if is_excused(crew, worker, report.id.author) {
-    signing_off.reveals_restoration(crew.devices[worker].node.register, authors, report)
+    sign_off_as_word.reveals_restoration(crew.devices[worker].node.register, authors, report)
   } else {
     word_is_in(crew, worker, circuit, lock, report.id.author)
     original = authors.reports[report.id]

@@ -32,27 +32,27 @@ pub spec fn arrives_whole(news: News, register: Register) -> Bool {
   }
 }
 
-// The packet's sign-offs would arrive whole, and any request lists only what its sender holds.
-pub spec fn is_complete(packet: Packet, devices: Devices) -> Bool {
+// The packet's sign-offs would arrive whole at the device that it's for.
+pub spec fn would_arrive_whole(packet: Packet, devices: Devices) -> Bool {
   opaque
 
-  is_honest = if packet.message.request is some(request) and devices.has(request.from) {
-    every id: ReportId {
-      if request.held.has(id) { devices[request.from].node.register.reports.has(id) }
-    }
-  } else {
-    true
-  }
-
-  is_honest
-    and (not devices.has(packet.to)
-      or arrives_whole(packet.message.news, devices[packet.to].node.register))
+  not devices.has(packet.to) or arrives_whole(packet.message.news, devices[packet.to].node.register)
 }
 
-// The message asks for nothing, and has either no sign-off or all that the register holds.
-pub spec fn is_announcement(message: Message, register: Register) -> Bool {
-  has_no_sign_off = every report in message.news.reports { report.action != :signed_off }
-  message.request is none and (has_no_sign_off or message.news.hands_over(register))
+// Any request in the packet lists only reports that its sender holds, so an answer can leave them
+// out.
+pub spec fn asks_honestly(packet: Packet, devices: Devices) -> Bool {
+  opaque
+
+  request = packet.message.request else return true
+  not devices.has(request.from) or every id: ReportId {
+    if request.held.has(id) { devices[request.from].node.register.reports.has(id) }
+  }
+}
+
+// The news has either no sign-off, or all that the register holds.
+pub spec fn hands_over_if_signing_off(news: News, register: Register) -> Bool {
+  (every report in news.reports { report.action != :signed_off }) or news.hands_over(register)
 }
 
 pub proof fn taking_news_in(earlier: Register, later: Register, news: News) {
@@ -65,31 +65,35 @@ pub proof fn taking_news_in(earlier: Register, later: Register, news: News) {
 }
 
 pub proof fn announcing(packet: Packet, register: Register, devices: Devices) {
-  require has_whole_sign_offs(register), is_announcement(packet.message, register)
+  require has_whole_sign_offs(register), hands_over_if_signing_off(packet.message.news, register)
+  require packet.message.request is none
 
-  claim is_complete(packet, devices)
+  claim would_arrive_whole(packet, devices) and asks_honestly(packet, devices)
 }
 
 pub proof fn asking(packet: Packet, name: Str, devices: Devices) {
   require devices.has(name), devices[name].node.name == name
   require is_request_from(packet.message, devices[name].node)
 
-  claim is_complete(packet, devices)
+  claim would_arrive_whole(packet, devices) and asks_honestly(packet, devices)
 }
 
 pub proof fn answering(answer: Packet, asked: Packet, register: Register, devices: Devices) {
-  require has_whole_sign_offs(register), is_complete(asked, devices)
+  require has_whole_sign_offs(register), asks_honestly(asked, devices)
   require is_answer_to(asked.message, register, answer)
 
-  claim is_complete(answer, devices)
+  claim would_arrive_whole(answer, devices) and asks_honestly(answer, devices)
 }
 
-pub proof fn packet_stays_complete(packet: Packet, earlier: Devices, later: Devices) {
-  require is_complete(packet, earlier), none_forgets(earlier, later)
+// A packet may be delivered long after it's sent, but by then devices only hold more.
+pub proof fn delaying(packet: Packet, earlier: Devices, later: Devices) {
+  require would_arrive_whole(packet, earlier), asks_honestly(packet, earlier)
+  require none_forgets(earlier, later)
 
-  claim is_complete(packet, later)
+  claim would_arrive_whole(packet, later) and asks_honestly(packet, later)
 }
 
+// What a node sends for a new report is all in the register that has learned that report.
 pub proof fn announcement_is_held(
   message: Message,
   deed: Deed,
@@ -104,6 +108,6 @@ pub proof fn announcement_is_held(
     has_learned_copies(later, entry),
     gains_only(earlier, later, entry)
 
-  claim is_announcement(message, later)
+  claim message.request is none and hands_over_if_signing_off(message.news, later)
   claim has_learned_copies(later, message.news) and message.news.word is none
 }
