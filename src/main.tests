@@ -3,6 +3,20 @@ import server/scenarios { CommandResult, run_command }
 
 fn with_tool(scene: fn()) { scenarios.run(main, autostart: false, scene) }
 
+// The script is refused with this message, before anything is played.
+fn expect_refused(script: Str, message: Str) {
+  with_tool(() => {
+    expect run_command("run -", input: script)
+      == CommandResult { exit_code: 2, stderr: "panel: {message}\n" }
+  })
+}
+
+fn expect_story(script: Str, stdout: Str) {
+  with_tool(() => {
+    expect run_command("run -", input: script) == CommandResult { stdout }
+  })
+}
+
 const header = "crew ann bob\ncircuits oven\n"
 
 test "a script's story is told" with scenarios {
@@ -17,9 +31,7 @@ test "a script's story is told" with scenarios {
     ok: every device agrees and holds 1 saved report, and none broke a rule
 
     """
-  with_tool(() => {
-    expect run_command("run -", input: script) == CommandResult { stdout }
-  })
+  expect_story(script, stdout)
 }
 
 test "a power cut during a restart is told" with scenarios {
@@ -38,10 +50,12 @@ test "an expectation that isn't met exits with 1" with scenarios {
   })
 }
 
-test "a bad or missing script exits with 2, before anything is played" with scenarios {
+test "a bad script exits with 2, before anything is played" with scenarios {
+  expect_refused("{header}crash ann\ncrash cy", "line 4: cy isn't in the crew")
+}
+
+test "a missing script exits with 2" with scenarios {
   with_tool(() => {
-    expect run_command("run -", input: "{header}crash ann\ncrash cy")
-      == CommandResult { exit_code: 2, stderr: "panel: line 4: cy isn't in the crew\n" }
     expect run_command("run x")
       == CommandResult { exit_code: 2, stderr: "panel: \"x\": no such file or folder\n" }
   })
@@ -74,14 +88,12 @@ test "an option that's out of range is refused" with scenarios {
 }
 
 test "socket#1 isn't shown as isolated because socket#2 was" with scenarios {
-  gap = each("", " ")
+  (gap, word) = each(("", "socket#1"), (" ", "#1"))
   (one, two) = ("socket{gap}#1", "socket{gap}#2")
-  script = "crew ann\ncircuits {one} {two}\nrestore ann {one}\nisolate ann {two}\n"
-  with_tool(() => {
-    result = run_command("run -", input: script)
-    expect result.stdout == "" and result.exit_code == 2
-    expect result.stderr.starts_with("panel: line 2: ")
-  })
+  expect_refused(
+    "crew ann\ncircuits {one} {two}\nrestore ann {one}\nisolate ann {two}\n",
+    "line 2: `{word}`: a name can't hold a #, and a comment's # needs a space on each side",
+  )
 }
 
 test "a shift without locks goes just as it did before there were any" with scenarios {
@@ -123,12 +135,6 @@ test "a shift with long delays goes the same, however its messages are kept" wit
     """
   with_tool(() => {
     expect run_command("random --locks --delay 100 --runs 3") == CommandResult { stdout }
-  })
-}
-
-fn expect_story(script: Str, stdout: Str) {
-  with_tool(() => {
-    expect run_command("run -", input: script) == CommandResult { stdout }
   })
 }
 
@@ -761,10 +767,7 @@ test "a missing sign-off is a gap, and he can still record an isolation" with sc
 }
 
 test "only someone in the crew can sign off" with scenarios {
-  with_tool(() => {
-    expect run_command("run -", input: "crew ann cy\ncircuits oven\nsignoff zed\n")
-      == CommandResult { exit_code: 2, stderr: "panel: line 3: zed isn't in the crew\n" }
-  })
+  expect_refused("crew ann cy\ncircuits oven\nsignoff zed\n", "line 3: zed isn't in the crew")
 }
 
 test "an isolation that's entered again names the restoration that it overrides" with scenarios {
@@ -867,28 +870,23 @@ test "it names a restoration only once the device holds it, even after a restart
 
 test "a comment can't make `socket # 1` and `socket # 2` one circuit" with scenarios {
   steps = "restore ann socket # 1\nisolate ann socket # 2\n"
-  stderr = "panel: line 2: a comment after `circuits` needs a line of its own\n"
-  with_tool(() => {
-    expect run_command("run -", input: "crew ann cy\ncircuits socket # 1 socket # 2\n{steps}")
-      == CommandResult { exit_code: 2, stderr }
-  })
+  expect_refused(
+    "crew ann cy\ncircuits socket # 1 socket # 2\n{steps}",
+    "line 2: a comment after `circuits` needs a line of its own",
+  )
 }
 
 test "nor can it swallow a restoration that follows a lone CR" with scenarios {
-  script = "crew ann cy\ncircuits oven lift\nisolate ann oven\n# back on\rrestore ann oven\n"
-  stderr = "panel: line 4: a stray line break, where a line has to end in LF or CR LF\n"
-  with_tool(() => {
-    expect run_command("run -", input: script) == CommandResult { exit_code: 2, stderr }
-  })
+  expect_refused(
+    "crew ann cy\ncircuits oven lift\nisolate ann oven\n# back on\rrestore ann oven\n",
+    "line 4: a stray line break, where a line has to end in LF or CR LF",
+  )
 }
 
 test "a misspelled expectation lists every choice, though no lock came first" with scenarios {
-  stderr = "panel: line 3: saef isn't one of isolated, no_reports, missing_reports, "
-    + "concurrent_reports, restored, device_down, safe, not_safe\n"
-  with_tool(() => {
-    expect run_command("run -", input: "crew ann cy\ncircuits oven lift\nexpect ann oven saef\n")
-      == CommandResult { exit_code: 2, stderr }
-  })
+  message = "line 3: saef isn't one of isolated, no_reports, missing_reports, "
+    + "concurrent_reports, restored, device_down, safe, not_safe"
+  expect_refused("crew ann cy\ncircuits oven lift\nexpect ann oven saef\n", message)
 }
 
 test "a sign-off brings the report that its author made while he had no signal" with scenarios {
