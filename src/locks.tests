@@ -82,7 +82,7 @@ fn safety_for_ann(register: Register) -> Safety {
   safety_of(register, "ann", ["cy", "bob"], "oven")
 }
 
-test "it's safe with a lock, an isolation and each peer's word for that very lock" {
+test "a circuit is safe with a lock, an isolation and each peer's word for that very lock" {
   var ann = Register.new()
   write(edit ann, "ann", :isolated)
   write(edit ann, "bob", :locked)

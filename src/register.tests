@@ -22,7 +22,7 @@ test "a report that arrives early is held, and reveals the one before it" {
   expect third.follows(second) and not third.follows(first)
 }
 
-test "order and repeats make no difference" {
+test "a register is the same in whatever order its reports arrive, and however often" {
   var ann = Register.new()
   reports = [
     write(edit ann, "ann", :isolated),

@@ -40,7 +40,7 @@ test "a comment can't make `socket # 1` and `socket # 2` one circuit" with scena
   )
 }
 
-test "nor can it swallow a restoration that follows a lone CR" with scenarios {
+test "a comment can't swallow a restoration that follows a lone CR" with scenarios {
   expect_refused(
     "crew ann cy\ncircuits oven lift\nisolate ann oven\n# back on\rrestore ann oven\n",
     "line 4: a stray line break, where a line has to end in LF or CR LF",

@@ -149,7 +149,7 @@ test "a restoration that's made before a lock arrives keeps that lock from being
   expect_story(script, story)
 }
 
-test "word comes by way of other devices, and survives a restart offline" with scenarios {
+test "word of a lock comes by way of other devices, and survives a restart offline" with scenarios {
   script = """
     crew ann bob cy
     circuits lift

@@ -34,7 +34,7 @@ test "a new lock doesn't wait for someone who has signed off" with scenarios {
   expect_story(script, story)
 }
 
-test "an old lock stops waiting for him, but not for the others" with scenarios {
+test "an old lock stops waiting for someone who signs off, but not for the others" with scenarios {
   script = """
     crew ann di cy bob
     circuits oven
@@ -83,7 +83,7 @@ test "an old lock stops waiting for him, but not for the others" with scenarios 
   expect_story(script, story)
 }
 
-test "a device that doesn't hold the sign-off goes on waiting" with scenarios {
+test "a device that doesn't hold a sign-off goes on waiting for its author's word" with scenarios {
   script = """
     crew ann bob cy
     circuits oven
@@ -112,7 +112,8 @@ test "a device that doesn't hold the sign-off goes on waiting" with scenarios {
   expect_story(script, story)
 }
 
-test "only his own locks stop a sign-off, and they're told in the circuits' order" with scenarios {
+test "only one's own locks stop a sign-off, and they're told in the circuits' order"
+    with scenarios {
   script = """
     crew ann cy
     circuits oven lift
@@ -294,7 +295,7 @@ test "a sign-off comes by way of other devices" with scenarios {
   expect_story(script, story)
 }
 
-test "a missing sign-off is a gap, and he can still record an isolation" with scenarios {
+test "a missing sign-off is a gap, and its author can still record an isolation" with scenarios {
   script = """
     crew ann cy
     circuits oven lift
@@ -370,7 +371,8 @@ test "a sign-off brings the report that its author made while he had no signal" 
   expect_story(script, story)
 }
 
-test "it brings other people's reports too, and they survive a restart" with scenarios {
+test "a sign-off brings the colleagues' reports that its author held, and they survive a restart"
+    with scenarios {
   script = """
     crew ann bob cy
     circuits oven lift

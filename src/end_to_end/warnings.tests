@@ -31,7 +31,7 @@ test "an isolation that's entered again names the restoration that it overrides"
   expect_story(script, story)
 }
 
-test "it names only colleagues' restorations that nothing follows, in the crew's order"
+test "an isolation names only colleagues' restorations that nothing follows, in the crew's order"
     with scenarios {
   script = """
     crew ann cy bob
@@ -64,7 +64,8 @@ test "it names only colleagues' restorations that nothing follows, in the crew's
   expect_story(script, story)
 }
 
-test "it names a restoration only once the device holds it, even after a restart" with scenarios {
+test "an isolation names a restoration only once the device holds it, even after a restart"
+    with scenarios {
   script = """
     crew ann cy
     circuits oven lift

@@ -8,7 +8,7 @@ test "a save can be cut short, or be whole and still fail" {
   expect disk.contents == contents.bytes
 }
 
-test "so can the removal of a torn entry" {
+test "the removal of a torn entry can be cut short, or be complete and still fail" {
   (count, contents) = each((0, `{"r`), (1, `{"`), (999, ""))
   var disk = Disk { contents: copy `{"r`.bytes, cut_after: count }
   expect disk.recover(proof_only([])) fails WriteFailed {}

@@ -15,7 +15,7 @@ test "a crew gets to SAFE TO WORK, and then nobody can restore the circuit" {
   expect team.devices["ann"].node.safety("oven") is :safe(_)
 }
 
-test "it gets there without someone who has signed off, and he can't restore it either" {
+test "a crew gets to SAFE TO WORK without someone who has signed off, who can't then restore" {
   var team = Crew.new(["ann", "cy"])
   _ = team.record("cy", :signed_off, now, none)
   settle(edit team)

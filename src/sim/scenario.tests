@@ -111,7 +111,7 @@ test "names are read just as they're written, or else the script is refused" (
 // All that an editor may show as the end of a line, besides LF and CR LF.
 const other_line_ends: List<Text> = ["\r", "\u{b}", "\u{c}", "\u{85}", "\u{2028}", "\u{2029}"]
 
-test "any other line break is refused wherever it is, with its line's number" {
+test "a line break other than LF or CR LF is refused wherever it is, with its line's number" {
   var lines: List<Text> = [
     "# job", "crew ann", "circuits oven", "", "show # now", "restore ann oven",
   ]
@@ -120,7 +120,7 @@ test "any other line break is refused wherever it is, with its line's number" {
   expect error_for(lines.join(each("\n", "\r\n"))).starts_with("{index + 1}: a stray line break")
 }
 
-test "so is one that's last in its line, or in the script" {
+test "a stray line break is refused even if it's last in its line, or in the script" {
   script = "{header}{each("", "show", "# note")}{each(other_line_ends)}{each("", "\r\n")}"
   expect error_for(script).starts_with("3: a stray line break")
 }
