@@ -81,7 +81,7 @@ test "a clock that's wildly wrong doesn't spoil an entry" {
 }
 
 // A power cut keeps a percentage of an entry, so one more byte could change a script's story.
-test "an entry that has nothing to do with locks is read and written as it always was" {
+test "an isolation's entry has exactly these bytes, and reads back from them" {
   line = `{"reports":[{"id":{"author":"ann","number":1},"circuit":"oven","action":"isolated",`
     + `"history":{"counts":{},"strays":[]},"clock":"1970-01-01T00:00:00.000Z"}],`
     + `"known":{"counts":{},"strays":[]}}`

@@ -312,8 +312,8 @@ pub fn Node.receive(edit self, message: Message) {
   Radio.send(request.from, Message { news: answer })
 }
 
-// Word of a missing report is saved too, or a restart would bring back an isolation that it
-// withdrew.
+// News that only reveals a missing report is saved too, or a restart would bring back an isolation
+// that the gap withdrew.
 fn Node.learn(edit self, news: News) {
   claim before Register.merge(_, merged) {
     last journal.save(saved) returned _ and identical(saved, merged)

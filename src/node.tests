@@ -69,7 +69,7 @@ test "a repeated message is saved once" {
   expect Storage.append.calls.size == 1
 }
 
-test "a restart doesn't bring back an isolation that word of a missing report withdrew" {
+test "a restart doesn't bring back an isolation that was withdrawn for a gap" {
   var ann = start_ann(), bob = Register.new()
   _ = ann.record(:isolated("oven"), now)
   write(edit bob, "bob", :restored)

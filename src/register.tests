@@ -46,7 +46,7 @@ test "a peer is sent just the reports that it lacks" {
   expect bob == ann and ann.news_for(bob.held).reports.is_empty()
 }
 
-test "word of a missing report is passed on" {
+test "a peer is told of a report that's known of but isn't held" {
   var ann = Register.new(), cy = Register.new()
   first = write(edit ann, "ann", :restored)
   bob = holding([write(edit ann, "ann", :isolated)])

@@ -46,7 +46,7 @@ test "an isolation with a gap in its history doesn't count until the gap is fill
   expect status_of(holding([second, first]), "oven") == :isolated(second.id)
 }
 
-test "word of a missing report withdraws an isolation, even if it comes from another circuit" {
+test "hearing of a missing report withdraws an isolation, even by way of another circuit" {
   var ann = Register.new()
   isolation = write(edit ann, "ann", :isolated)
   write(edit ann, "ann", :restored)

@@ -28,7 +28,11 @@ test "an option that's out of range is refused" with scenarios {
   })
 }
 
-test "a shift without locks goes just as it did before there were any" with scenarios {
+// The next three pin what a seed gives, so that a run can be repeated with a later build. Any
+// change to the messages that are sent, or to the random numbers that are drawn, shows in these
+// totals.
+
+test "a seed fixes the totals of shifts without locks" with scenarios {
   stdout = """
     reports   208 saved
     messages  4297 sent, 1663 lost, 2533 delayed, 235 repeated
@@ -42,7 +46,7 @@ test "a shift without locks goes just as it did before there were any" with scen
   })
 }
 
-test "a shift with locks goes just as it did before there were sign-offs" with scenarios {
+test "a seed fixes the totals of shifts with locks" with scenarios {
   stdout = """
     reports   145 saved
     messages  4153 sent, 1859 lost, 2177 delayed, 209 repeated
@@ -56,7 +60,7 @@ test "a shift with locks goes just as it did before there were sign-offs" with s
   })
 }
 
-test "a shift with long delays goes the same, however its messages are kept" with scenarios {
+test "a seed fixes the totals of shifts with long delays" with scenarios {
   stdout = """
     reports   114 saved
     messages  4276 sent, 2249 lost, 2431 delayed, 198 repeated

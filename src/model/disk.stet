@@ -1,7 +1,7 @@
 // The storage that the proofs assume: it keeps what it has confirmed, and its power can fail after
 // any byte of a write. The program never calls anything in this folder.
 import /src/journal { Storage, WriteFailed, holds, is_whole, is_whole_size }
-import /src/register { News, Register }
+import /src/register { News }
 
 // If `cut_after` is set, a write fails once it has added or removed up to that many bytes.
 pub data Disk { contents: List<u8> = [], cut_after: Size? = none }

@@ -6,7 +6,7 @@ import /src/register { Word, has_sign_off }
 import /src/report { Report }
 import ./crew { Crew, has_same_reports, ids_are_unique, is_original }
 import ./device { PowerCut }
-import ./protection { has_reliable_word, held_lock_is_on, is_reliable }
+import ./protection { held_lock_is_on, is_reliable }
 import ./sign_off_as_word
 
 // While one device shows SAFE TO WORK, the isolation that it shows follows every restoration of
