@@ -2,9 +2,7 @@
 import /src/agreement { same_evidence_shows_the_same, same_reports_give_the_same_locks }
 import /src/history { ReportId }
 import /src/locks { has_lock }
-import ./crew {
-  Crew, Devices, has_same_reports, ids_are_unique, is_genuine, is_saved, none_forgets,
-}
+import ./crew { Crew, Devices, has_same_reports, ids_are_unique, is_saved, none_forgets }
 
 // One request and its answer get through, and nothing else does.
 pub fn catch_up(edit crew: Crew, name: Str, peer: Str) {
