@@ -1,5 +1,6 @@
 import ./helpers { write }
 import ./register { Register }
+import ./report { Action }
 import ./sim/disk { SimulatedDisk }
 
 with Storage = SimulatedDisk {}
@@ -90,4 +91,17 @@ test "an isolation's entry has exactly these bytes, and reads back from them" {
   entry = News { reports: [write(edit ann, "ann", :isolated)] }
   save(entry)
   expect Storage.contents == line.bytes and recover() == [entry]
+}
+
+test "each other kind of report is saved with exactly this circuit and action" {
+  (action, fields) = each(
+    (Action.restored, `"circuit":"oven","action":"restored"`),
+    (Action.locked, `"circuit":"oven","action":"locked"`),
+    (Action.unlocked, `"circuit":"oven","action":"unlocked"`),
+    (Action.signed_off, `"action":"signed_off"`),
+  )
+
+  var ann = Register.new()
+  save(News { reports: [write(edit ann, "ann", action)] })
+  expect Storage.contents.contains(`"number":1},` + fields + `,"history":`)
 }
