@@ -38,3 +38,20 @@ test "a script in a file is played as far as the first expectation that isn't me
     expect run_command("run job.txt --seed 7") == CommandResult { exit_code: 1, stdout, stderr }
   })
 }
+
+const readme: [u8] = embed "../../README.md"
+const one_job: [u8] = embed "../../scenarios/one-job.txt"
+
+// Returns the text as a whole block of code in Markdown.
+fn as_block(text: Str) -> Text {
+  "\n\n{text.lines().map(line => "    {line}").join("\n")}\n\n"
+}
+
+test "the script in README.md prints just what's shown there" with scenarios {
+  with_tool(() => {
+    script = one_job.utf8_lossy()
+    result = run_command("run -", input: script)
+    expect readme.contains(as_block(script))
+    expect readme.contains(as_block(result.stdout)) and result.exit_code == 0
+  })
+}
